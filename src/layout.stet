@@ -1,0 +1,99 @@
+// The bytes of a store's file: a header that's written once, and then each page's slots in order.
+// Every number has 64 bits, lowest byte first.
+//
+//   header  "RINGSTO1", checksum, page count, page size, slots per page, zeros up to 4,096 bytes
+//   slot    checksum, page, version, next page, next version, total, size, that many bytes of
+//           contents, zeros up to the slot's size
+//
+// A checksum is the XXH64 of the rest of its header or slot. A slot's seven numbers are its label,
+// and the slot is blank if they're all 0.
+import xxh
+import ./recovery { Slot, slot_for }
+import ./rings { Label, Link }
+
+pub const header_size = 4096
+pub const label_size = 56
+const sector_size = 512
+const magic = "RINGSTO1"
+
+// These limits keep every offset in a file below 2^62.
+pub type PageCount = Int where 1 <= it <= 1 << 32
+pub type PageSize = Int where 1 <= it <= 1 << 24
+
+// A page needs two slots, to keep its committed version while the next is written.
+pub type SlotCount = Int where 2 <= it <= 32
+
+pub data Layout { page_count: PageCount, page_size: PageSize, slot_count: SlotCount }
+
+// No two slots share a sector.
+pub fn Layout.slot_size(self) -> Size { (label_size + @page_size).round_up(sector_size) }
+
+pub fn Layout.file_size(self) -> Int { header_size + @page_count * @slot_count * @slot_size() }
+
+pub fn Layout.offset(self, page: Size, slot: Size) -> Int {
+  require page < @page_count, slot < @slot_count
+
+  header_size + (page * @slot_count + slot) * @slot_size()
+}
+
+// Returns `size` bytes: a checksum, the numbers, the contents and then zeros.
+fn sealed(numbers: [Size], contents: [u8], size: Size) -> List<u8> {
+  start = 8 + 8 * numbers.size
+  var bytes = List.filled(size, u8(0))
+  for i, number in numbers { bytes.store_le64(8 + 8 * i, u64(number)) }
+  bytes[start..start + contents.size].copy_from(contents)
+  bytes.store_le64(0, xxh.xxh64(bytes[8..]))
+  bytes
+}
+
+fn is_sealed(bytes: [u8]) -> Bool { bytes.size >= 8 and bytes.le64(0) == xxh.xxh64(bytes[8..]) }
+
+fn number_at(bytes: [u8], index: u8) -> Size? { Size.of(try bytes.le64(8 + 8 * Int(index))) }
+
+pub fn Layout.encode_header(self) -> List<u8> {
+  concat([magic, sealed([@page_count, @page_size, @slot_count], [], header_size - magic.size)])
+}
+
+pub fn decode_header(header: [u8]) -> Layout? {
+  bytes = try header.strip_prefix(magic)
+  if not is_sealed(bytes) { return none }
+  Layout {
+    page_count: try PageCount.of(try number_at(bytes, 0)),
+    page_size: try PageSize.of(try number_at(bytes, 1)),
+    slot_count: try SlotCount.of(try number_at(bytes, 2)),
+  }
+}
+
+pub fn Layout.encode_slot(self, label: Label, contents: [u8]) -> List<u8> {
+  require contents.size <= @page_size
+
+  sealed(
+    [label.page, label.version, label.next.page, label.next.version, label.total, contents.size],
+    contents,
+    @slot_size(),
+  )
+}
+
+// One version of a page, whose contents are borrowed from its slot.
+pub data Version { label: Label, contents: [u8] }
+
+// Returns none unless the bytes are a whole version that belongs in this slot of this page.
+pub fn Layout.decode_slot(self, page: Size, slot: Size, bytes: [u8]) -> Version? {
+  if not is_sealed(bytes) { return none }
+  label = Label {
+    page: try number_at(bytes, 0),
+    version: try number_at(bytes, 1),
+    next: Link { page: try number_at(bytes, 2), version: try number_at(bytes, 3) },
+    total: try number_at(bytes, 4),
+  }
+
+  size = try number_at(bytes, 5)
+  is_in_place = label.page == page and slot_for(label.version, @slot_count) == slot
+  if not is_in_place or label.version == 0 or size > @page_size { return none }
+  Version { label, contents: try bytes.slice(label_size, label_size + size) }
+}
+
+pub fn Layout.classify(self, page: Size, slot: Size, bytes: [u8]) -> Slot {
+  if bytes.starts_with([u8(0); label_size]) { return :blank }
+  if @decode_slot(page, slot, bytes) is some(version) { :intact(version.label) } else { :torn }
+}
