@@ -1,0 +1,87 @@
+// A store's file, seen as numbered slots. It knows nothing of transactions.
+import io
+import ./layout { Layout, Version, header_size }
+import ./recovery { Slot, slot_for }
+import ./rings { Label }
+
+const chunk_size = 1 << 20  // Whole files are read and written in pieces of about this size.
+
+pub type BadFile = no_header | wrong_size
+
+pub type SlotFile { pub readonly file: io.File, pub readonly layout: Layout }
+
+// Makes a file of blank slots, whole or not at all. It replaces nothing but an empty file.
+pub fn create(path: Path, shape: Layout) {
+  // Runs that create the same store take turns by locking an empty file, which the first replaces.
+  placeholder = io.open_to_write(path, durable: false)
+  placeholder.lock()
+  if io.stat(path)?.size != 0 { fail io.error(path, :exists) }
+
+  // The zeros are really written, so that a commit never has to find room on the disk.
+  zeros = List.filled(min(chunk_size, shape.file_size()), u8(0))
+  io.save_with(path, add => {
+    add(shape.encode_header())
+    for at in header_size..shape.file_size() by chunk_size {
+      add(zeros.first_items(shape.file_size() - at))
+    }
+  })
+}
+
+// Waits for any writer, and keeps writers out until the result is dropped.
+pub fn open_to_read(path: Path) -> SlotFile {
+  file = io.open(path)
+  file.lock(shared: true)
+  read_header(file)
+}
+
+// Waits for every other run, and keeps them out until the result is dropped.
+pub fn open_to_write(path: Path) -> SlotFile {
+  file = io.open_to_write(path, create: false)
+  file.lock()
+  read_header(file)
+}
+
+fn read_header(take file: io.File) -> SlotFile {
+  header = file.read_exact(0, header_size) else fail BadFile.no_header
+  shape = layout.decode_header(header) else fail BadFile.no_header
+  if file.size() != shape.file_size() { fail BadFile.wrong_size }
+  SlotFile { file, layout: shape }
+}
+
+// Reads and checks every slot of every page.
+pub fn SlotFile.scan(self) -> List<List<Slot>> {
+  slot_size = @layout.slot_size()
+  stride = slot_size * @layout.slot_count
+  pages_per_read = min(chunk_size.ceil_div(stride), @layout.page_count)
+  var pages = List<List<Slot>>(), buffer = List.filled(pages_per_read * stride, u8(0))
+  while pages.size < @layout.page_count {
+    buffer.truncate((@layout.page_count - pages.size) * stride)
+    size_read = @file.read_at(@layout.offset(pages.size, 0), edit buffer)
+    if size_read < buffer.size { fail BadFile.wrong_size }
+    for bytes in buffer.chunks(stride) {
+      page = pages.size
+      pages.push(List.filled_by(@layout.slot_count, slot => {
+        @layout.classify(page, slot, bytes[slot * slot_size..(slot + 1) * slot_size])
+      }))
+    }
+  }
+
+  pages
+}
+
+fn SlotFile.read_slot(self, page: Size, slot: Size) -> List<u8> {
+  @file.read_exact(@layout.offset(page, slot), @layout.slot_size()) else fail BadFile.wrong_size
+}
+
+// Returns none if the version's slot holds anything else.
+pub fn SlotFile.read_version(self, page: Size, version: Size) -> List<u8>? {
+  slot = slot_for(version, @layout.slot_count)
+  bytes = @read_slot(page, slot)
+  found = try @layout.decode_slot(page, slot, bytes)
+  if found.label.version == version { found.contents } else { none }
+}
+
+pub fn SlotFile.write_version(self, label: Label, contents: [u8]) {
+  slot = slot_for(label.version, @layout.slot_count)
+  @file.write_at(@layout.offset(label.page, slot), @layout.encode_slot(label, contents))
+}

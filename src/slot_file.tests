@@ -1,0 +1,54 @@
+import system { FakeDisk }
+import ./rings { Link }
+
+with Fs, Disk, FileInfo, FileControl = FakeDisk.new()
+
+const small = Layout { page_count: 2, page_size: 100, slot_count: 2 }
+
+fn alone(page: Size, version: Size) -> Label {
+  Label { page, version, next: Link { page, version }, total: version }
+}
+
+test "a new file has only blank slots" {
+  create("db", small)
+  slots = open_to_read("db")
+  expect slots.layout == small and slots.scan() == [[:blank, :blank], [:blank, :blank]]
+}
+
+test "a file is replaced only if it's empty" {
+  Fs.files["empty"] = []
+  create("empty", small)
+  expect create("empty", small) fails io.Error { reason: :exists, .. }
+
+  Fs.files["notes"] = copy "x".bytes
+  expect create("notes", small) fails io.Error { reason: :exists, .. }
+  expect Fs.files["notes"] == "x".bytes
+}
+
+test "a page's versions take its slots in turn" {
+  create("db", small)
+  slots = open_to_write("db")
+  for version in 1..=3 { slots.write_version(alone(1, version), "v{version}") }
+  expect slots.scan() == [[:blank, :blank], [:intact(alone(1, 2)), :intact(alone(1, 3))]]
+  expect slots.read_version(1, 1) is none
+  expect slots.read_version(1, 2) == "v2".bytes and slots.read_version(1, 3) == "v3".bytes
+}
+
+test "a file that takes several reads is scanned to its end" {
+  create("db", Layout { page_count: 5, page_size: 300_000, slot_count: 2 })
+  slots = open_to_write("db")
+  for page in 0..5 { slots.write_version(alone(page, 1), "") }
+  expect slots.scan() == List.filled_by(5, page => copy [Slot.blank, :intact(alone(page, 1))][..])
+}
+
+test "a file that isn't a whole store is refused" {
+  expect open_to_write("db") fails io.Error { reason: :missing, .. }
+  create("db", small)
+  whole = copy Fs.files["db"]
+  Fs.files["db"] = copy whole[..whole.size - 1]
+  expect open_to_read("db") fails BadFile.wrong_size
+  Fs.files["db"] = copy whole[1..]
+  expect open_to_read("db") fails BadFile.no_header
+  Fs.files["db"] = []
+  expect open_to_read("db") fails BadFile.no_header
+}
