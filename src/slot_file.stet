@@ -1,6 +1,6 @@
 // A store's file, seen as numbered slots. It knows nothing of transactions.
 import io
-import ./layout { Layout, Version, header_size }
+import ./layout { Layout, header_size, label_size }
 import ./recovery { Slot, slot_for }
 import ./rings { Label }
 
@@ -84,4 +84,14 @@ pub fn SlotFile.read_version(self, page: Size, version: Size) -> List<u8>? {
 pub fn SlotFile.write_version(self, label: Label, contents: [u8]) {
   slot = slot_for(label.version, @layout.slot_count)
   @file.write_at(@layout.offset(label.page, slot), @layout.encode_slot(label, contents))
+}
+
+// Makes a slot read as torn. It leaves the contents alone, because a wipe that was itself torn
+// could supply the very bytes that a torn version lacks.
+pub fn SlotFile.spoil(self, page: Size, slot: Size) {
+  @file.write_at(@layout.offset(page, slot), [u8(0xff); label_size])
+}
+
+pub fn SlotFile.blank(self, page: Size, slot: Size) {
+  @file.write_at(@layout.offset(page, slot), [u8(0); label_size])
 }

@@ -1,0 +1,114 @@
+// The storage engine. Open a Reader to read pages, or a Writer to commit transactions as well.
+//
+//     var writer = store.open_to_write(path)
+//     writer.commit(Map.of_pairs([(0, debit), (7, credit)]))
+//     balance = writer.reader.read(7)
+import io
+import ./layout { Layout }
+import ./recovery { Damaged, Slot }
+import ./rings { Versions }
+import ./slot_file { SlotFile }
+
+// The new contents of each page that a transaction writes.
+pub type Transaction = Map<Size, List<u8>>
+
+// A request that's refused changes nothing.
+pub type Refusal =
+  | no_such_page(page: Size, page_count: Size)
+  | too_large(page: Size, page_size: Size)
+  | version_not_kept(page: Size, version: Size)
+  | must_reopen
+
+// The disk failed during a commit. The next opening finds either all of it or none of it.
+pub data InDoubt { cause: io.Error }
+
+pub type Reader { slots: SlotFile, pub readonly versions: Versions }
+pub type Writer { pub readonly reader: Reader, is_in_doubt: Bool = false }
+
+// Writes nothing, and so leaves any debris for the next writer.
+pub fn open_to_read(path: Path) -> Reader {
+  slots = slot_file.open_to_read(path)
+
+  // A writer that was killed may have closed a ring that a power cut could still break.
+  slots.file.sync()
+  versions = recovery.recover(slots.scan())
+  Reader { slots, versions }
+}
+
+pub fn open_to_write(path: Path) -> Writer {
+  slots = slot_file.open_to_write(path)
+  pages = slots.scan()
+  versions = recovery.recover(pages)
+
+  // Whoever made the file may have been killed before its name was on the disk.
+  if versions.total == 0 { io.sync_parent(path) }
+  settle(slots, pages, versions)
+  Writer { reader: Reader { slots, versions } }
+}
+
+// Puts recovery's decisions on the disk, so that later commits can build on them.
+fn settle(slots: SlotFile, pages: [List<Slot>], versions: Versions) {
+  var debris = List<(Size, Size)>()
+  for page, found in pages {
+    for at, slot in found {
+      if slot.is_debris(versions.by_page[page]) { debris.push((page, at)) }
+    }
+  }
+
+  // Debris looks blank only once it's gone from the disk. If it were blanked at once and the flush
+  // failed, the next run would see nothing to wipe, and a restart would bring the debris back.
+  for (page, slot) in debris { slots.spoil(page, slot) }
+  slots.file.sync()
+  for (page, slot) in debris { slots.blank(page, slot) }
+}
+
+pub fn Reader.layout(self) -> Layout { @slots.layout }
+
+// Returns the page's committed version, which is 0 if it has never been written.
+pub fn Reader.version(self, page: Size) -> Size {
+  @versions.by_page.get(page) else fail Refusal.no_such_page(page, @layout().page_count)
+}
+
+// Returns the page's committed contents.
+pub fn Reader.read(self, page: Size) -> List<u8> { @read_version(page, @version(page)) }
+
+// Returns a committed version whose slot hasn't been reused yet. Version 0 is empty.
+pub fn Reader.read_version(self, page: Size, version: Size) -> List<u8> {
+  committed = @version(page)
+  if version == 0 { return [] }
+  if version <= committed and @slots.read_version(page, version) is some(contents) {
+    return contents
+  }
+
+  if version == committed { fail Damaged {} }
+  fail Refusal.version_not_kept(page, version)
+}
+
+// Fails if a commit would refuse this write.
+pub fn Writer.check_write(self, page: Size, contents: [u8]) {
+  shape = @reader.layout()
+  if page >= shape.page_count { fail Refusal.no_such_page(page, shape.page_count) }
+  if contents.size > shape.page_size { fail Refusal.too_large(page, shape.page_size) }
+}
+
+// Makes all of the transaction durable. After InDoubt, the store has to be opened again.
+pub fn Writer.commit(edit self, transaction: Transaction) fails Refusal | InDoubt {
+  if @is_in_doubt { fail Refusal.must_reopen }
+  for page, contents in transaction { @check_write(page, contents) }
+  if transaction.is_empty() { return }
+
+  pages = transaction.keys()
+  @is_in_doubt = true
+  {
+    for label in @reader.versions.next_ring(pages) {
+      @reader.slots.write_version(label, transaction[label.page])
+    }
+
+    @reader.slots.file.sync()
+  } catch cause {
+    fail InDoubt { cause }
+  }
+
+  @reader.versions.advance(pages)
+  @is_in_doubt = false
+}

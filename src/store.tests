@@ -1,0 +1,102 @@
+import system { FakeDisk }
+
+with Fs, Disk, FileInfo, FileControl = FakeDisk.new()
+
+// Each slot is one block of eight sectors.
+const shape = Layout { page_count: 3, page_size: 4000, slot_count: 2 }
+
+fn new_store() -> Writer {
+  slot_file.create("db", shape)
+  open_to_write("db")
+}
+
+fn writing(pages: [Size], text: Str) -> Transaction {
+  Map.of(pages, page => (page, copy text.bytes))
+}
+
+fn Reader.texts(self) -> List<Text> { List.filled_by(3, page => @read(page).utf8_lossy()) }
+
+// Opens the store for one commit.
+fn put(pages: [Size], text: Str) {
+  var writer = open_to_write("db")
+  writer.commit(writing(pages, text))
+}
+
+fn flip_byte(page: Size, slot: Size) { Fs.files["db"][shape.offset(page, slot) + 100] ^= 1 }
+
+test "a commit can be read at once, and after a power cut" {
+  var writer = new_store()
+  writer.commit(writing([2, 0], "a"))
+  writer.commit(writing([2], "b"))
+  expect writer.reader.texts() == ["a", "", "b"]
+
+  Disk.restart(0)
+  expect open_to_read("db").texts() == ["a", "", "b"]
+}
+
+test "a commit costs one write for each page and one flush, and reads nothing" {
+  var writer = new_store()
+  for _ in 0..4 {
+    (writes, changes) = (Disk.write_at.calls.size, Disk.changes_tried)
+    reads = Disk.read_at.calls.size + Disk.read_at_yielding.calls.size
+    writer.commit(writing([0, 1, 2], "a"))
+    expect Disk.write_at.calls.size == writes + 3 and Disk.changes_tried == changes + 4
+    expect Disk.read_at.calls.size + Disk.read_at_yielding.calls.size == reads
+  }
+}
+
+test "a refused or empty transaction touches nothing" {
+  var writer = new_store()
+  changes = Disk.changes_tried
+  expect writer.commit(writing([0, 3], "a")) fails Refusal.no_such_page(3, 3)
+  expect writer.commit(writing([1], "a".repeat(4001))) fails Refusal.too_large(1, 4000)
+  writer.commit(Map())
+  expect Disk.changes_tried == changes
+
+  writer.commit(writing([1], "a".repeat(4000)))
+  expect writer.reader.texts() == ["", "a".repeat(4000), ""]
+}
+
+test "an old version can be read until its slot is reused" {
+  var writer = new_store()
+  for text in ["a", "b", "c"] { writer.commit(writing([0], text)) }
+  expect writer.reader.read_version(0, 2) == "b".bytes
+  expect writer.reader.read_version(0, 1) fails Refusal.version_not_kept(0, 1)
+  expect writer.reader.read(3) fails Refusal.no_such_page(3, 3)
+}
+
+test "a later commit can't close the ring of an unfinished transaction" {
+  _ = new_store()
+  put([0, 1], "unfinished")
+  flip_byte(1, 1)
+  expect open_to_read("db").read_version(0, 1) fails Refusal.version_not_kept(0, 1)
+
+  // Page 0 names version 1 of page 1, which the first of these commits writes.
+  for text in ["a", "b", "c"] {
+    put([1], text)
+    Disk.restart(0)
+    expect open_to_read("db").texts() == ["", text, ""]
+  }
+}
+
+test "a writer whose commit failed takes no more" {
+  var writer = new_store()
+  Fs.failing_changes = [each(0..3)]
+  expect writer.commit(writing([0, 1], "a")) fails InDoubt { .. }
+  expect writer.commit(writing([1], "b")) fails Refusal.must_reopen
+}
+
+test "damage is reported, and the file is left as it is" {
+  _ = new_store()
+  put([0, 1], "a")
+  put([2], "b")
+  reader = open_to_read("db")
+  flip_byte(0, 1)
+  expect reader.read(0) fails Damaged {}
+
+  Disk.kill_process()
+  changes = Disk.changes_tried
+  expect open_to_write("db") fails Damaged {}
+  expect Disk.changes_tried == changes
+  expect open_to_read("db") fails Damaged {}
+}
