@@ -86,6 +86,12 @@ pub fn SlotFile.write_version(self, label: Label, contents: [u8]) {
   @file.write_at(@layout.offset(label.page, slot), @layout.encode_slot(label, contents))
 }
 
+// Writes a version over itself, so that the next flush saves it.
+pub fn SlotFile.rewrite(self, label: Label) {
+  contents = @read_version(label.page, label.version) else fail @file.error(:changed)
+  @write_version(label, contents)
+}
+
 // Makes a slot read as torn. It leaves the contents alone, because a wipe that was itself torn
 // could supply the very bytes that a torn version lacks.
 pub fn SlotFile.spoil(self, page: Size, slot: Size) {

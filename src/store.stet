@@ -51,7 +51,13 @@ fn settle(slots: SlotFile, pages: [List<Slot>], versions: Versions) {
   var debris = List<(Size, Size)>()
   for page, found in pages {
     for at, slot in found {
-      if slot.is_debris(versions.by_page[page]) { debris.push((page, at)) }
+      if slot.is_debris(versions.by_page[page]) {
+        debris.push((page, at))
+      } else if slot is :intact(label) and label.total == versions.total {
+        // This is part of the latest commit, whose flush may have failed. Its bytes would then
+        // still read back, but no later flush would save them.
+        slots.rewrite(label)
+      }
     }
   }
 

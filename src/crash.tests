@@ -1,0 +1,92 @@
+// Runs the engine through long histories of kills, power cuts, failed writes and failed flushes,
+// any of which may also hit the recovery from the one before.
+import io
+import random
+import system { FakeDisk }
+import ./layout { Layout }
+import ./slot_file
+import ./store { InDoubt, Reader, Transaction }
+
+with Fs, Disk, FileInfo, FileControl = FakeDisk.new()
+
+const page_count = 4
+
+type Pages = List<List<u8>>
+
+// What the pages hold for certain, and what they'd hold after a commit that was interrupted.
+data Model { certain: Pages, in_doubt: Pages? = none }
+
+// Once an interrupted commit has been seen to be missing, it mustn't appear. Once it has been seen,
+// it has to stay, if `is_final`.
+fn Model.observe(edit self, reader: Reader, is_final: Bool) {
+  seen = List.filled_by(page_count, page => reader.read(page))
+  expect seen == @certain or @in_doubt == seen
+  if is_final or seen == @certain { self = Model { certain: seen } }
+}
+
+// Contents come from a few patterns, so that one torn write often has the bytes that another lacks.
+fn random_transaction(edit rng: random.Rng) -> Transaction {
+  var transaction = Map<Size, List<u8>>()
+  for _ in 0..=rng.below(4) {
+    byte = [u8(0), 0xff, 'a', 'b'][rng.below(4)]
+    page = rng.below(page_count)
+    transaction[page] = List.filled([1, 600, 4000][rng.below(3)], byte)
+  }
+
+  transaction
+}
+
+fn run_writer(edit model: Model, edit rng: random.Rng) {
+  var writer = store.open_to_write("db") catch io.Error(_) { return }
+  model.observe(writer.reader, is_final: true) catch io.Error(_) { return }
+  for _ in 0..rng.below(4) {
+    transaction = random_transaction(edit rng)
+    var next = model.certain
+    for page, contents in transaction { next[page] = contents }
+    model.in_doubt = next
+    writer.commit(transaction) catch InDoubt(_) { return }
+    model = Model { certain: next }
+  }
+}
+
+test "no history of failures loses a commit or shows part of one" (seed: u64) {
+  set_time_limit(120s)
+  var rng = random.new(seed)
+  slot_file.create("db", Layout { page_count, page_size: 4000, slot_count: 2 + rng.below(2) })
+  var model = Model { certain: List.filled(page_count, List<u8>()) }
+  for _ in 0..60 {
+    fault = rng.below(3)
+    if fault == 1 { Disk.failing_changes = [rng.below(12)] }
+    if fault == 2 { Disk.power_loss_after = rng.below(12) }
+    run_writer(edit model, edit rng)
+
+    // A writer stops at its first failure, so a failed write leaves what a kill would.
+    Disk.failing_changes = []
+    if fault == 2 { Disk.restart(rng.below(1000)) }
+    Disk.power_loss_after = -1
+    if rng.below(4) == 0 { Disk.drop_cache() }
+
+    // Only a writer can make good what a failed flush lost.
+    if rng.below(2) == 0 {
+      model.observe(store.open_to_read("db"), is_final: not Disk.has_lost_writes())
+    }
+  }
+}
+
+fn writing(pages: [Size], byte: u8) -> Transaction {
+  Map.of(pages, page => (page, List.filled(1, byte)))
+}
+
+test "a ring that a failed flush left only in memory is saved before anything builds on it" {
+  slot_file.create("db", Layout { page_count, page_size: 4000, slot_count: 2 })
+  var first = store.open_to_write("db")
+  Disk.failing_syncs = 1
+  expect first.commit(writing([0, 1], 'a')) fails InDoubt { .. }
+  Disk.kill_process()
+
+  var second = store.open_to_write("db")
+  second.commit(writing([1], 'b'))
+  Disk.restart(0)
+  reader = store.open_to_read("db")
+  expect reader.read(0) == "a".bytes and reader.read(1) == "b".bytes
+}
