@@ -17,8 +17,9 @@ const sector_size = 512
 const magic = "RINGSTO1"
 
 // These limits keep every offset in a file below 2^62.
+pub const max_page_size = 1 << 24
 pub type PageCount = Int where 1 <= it <= 1 << 32
-pub type PageSize = Int where 1 <= it <= 1 << 24
+pub type PageSize = Int where 1 <= it <= max_page_size
 
 // A page needs two slots, to keep its committed version while the next is written.
 pub type SlotCount = Int where 2 <= it <= 32

@@ -6,16 +6,20 @@ import ./rings { Label }
 
 const chunk_size = 1 << 20  // Whole files are read and written in pieces of about this size.
 
-pub type BadFile = no_header | wrong_size
+pub table BadFile | message: Str {
+  no_header       | "the file isn't a store, or its header is damaged"
+  wrong_size      | "the store is damaged: its size isn't what its header says"
+}
 
 pub type SlotFile { pub readonly file: io.File, pub readonly layout: Layout }
 
 // Makes a file of blank slots, whole or not at all. It replaces nothing but an empty file.
 pub fn create(path: Path, shape: Layout) {
   // Runs that create the same store take turns by locking an empty file, which the first replaces.
-  placeholder = io.open_to_write(path, durable: false)
+  placeholder = io.open_to_write(path)
   placeholder.lock()
-  if io.stat(path)?.size != 0 { fail io.error(path, :exists) }
+  is_vacant = io.stat(path) is some(found) and found.kind is :file and found.size == 0
+  if not is_vacant { fail io.error(path, :exists) }
 
   // The zeros are really written, so that a commit never has to find room on the disk.
   zeros = List.filled(min(chunk_size, shape.file_size()), u8(0))

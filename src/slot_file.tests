@@ -20,6 +20,7 @@ test "a file is replaced only if it's empty" {
   create("empty", small)
   expect create("empty", small) fails io.Error { reason: :exists, .. }
 
+  expect create("/dev/null", small) fails io.Error { reason: :exists, .. }
   Fs.files["notes"] = copy "x".bytes
   expect create("notes", small) fails io.Error { reason: :exists, .. }
   expect Fs.files["notes"] == "x".bytes

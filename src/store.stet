@@ -19,6 +19,17 @@ pub type Refusal =
   | version_not_kept(page: Size, version: Size)
   | must_reopen
 
+pub Refusal is Shown {
+  fn text(self) -> Text {
+    match self {
+      :no_such_page(page, count) => "there's no page {page}: the pages are 0 to {count - 1}"
+      :too_large(page, size) => "page {page} can't hold more than {size.with_noun("byte", "bytes")}"
+      :version_not_kept(page, version) => "the store doesn't have version {version} of page {page}"
+      :must_reopen => "an earlier commit failed, so the store has to be opened again"
+    }
+  }
+}
+
 // The disk failed during a commit. The next opening finds either all of it or none of it.
 pub data InDoubt { cause: io.Error }
 
