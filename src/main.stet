@@ -4,14 +4,16 @@ import io
 import system
 import ./layout { Layout, PageCount, PageSize, SlotCount }
 import ./recovery { Damaged }
+import ./session { BadLine, Unacknowledged }
 import ./slot_file { BadFile }
 import ./store { InDoubt, Refusal, Transaction }
 
 // Keeps pages in a file, and commits changes to them with one flush and no journal.
 type Command =
-  | create(store: cli.File, Create)        // make an empty store
-  | put(store: cli.File, Put)              // write pages, all or nothing
+  | create(store: cli.File, Create)  // make an empty store
+  | put(store: cli.File, Put)  // write pages, all or nothing
   | get(store: cli.File, page: Size, Get)  // print a page's bytes
+  | run(store: cli.File)  // run lines of input: put PAGE TEXT, get PAGE, commit, abort
 
 data Create {
   pages: PageCount,            // how many pages it has
@@ -76,6 +78,7 @@ fn run(command: Command) {
     })
     :put(file, options) => put(file.path(), options)
     :get(file, page, options) => get(file.path(), page, options.version)
+    :run(file) => session.run(file.path())
   }
 }
 
@@ -96,9 +99,12 @@ fn main() -> u8 {
     return match failure {
       io.Error(cause) => report(:refused, "{cause}")
       Refusal(refusal) => report(:refused, "{refusal}")
+      BadLine(line) => report(:refused, "line {line.number}: {line.reason}")
       RepeatedPage(repeated) => report(:usage, "page {repeated.page} is given twice")
       BadFile(problem) => report(:damaged, problem.message)
       Damaged(_) => report(:damaged, "the store is damaged: a committed version is missing")
+      Unacknowledged(lost) =>
+        report(:in_doubt, "a commit happened, but wasn't reported: {lost.cause}")
       InDoubt(doubt) => report(:in_doubt, "the commit may or may not have happened: {doubt.cause}")
     }
   }

@@ -1,5 +1,7 @@
 // These tests run the real main on a simulated machine.
-import server/scenarios { CommandResult, check_all_or_nothing, check_concurrent, run_command }
+import server/scenarios {
+  CommandResult, check_all_or_nothing, check_concurrent, run_command, start_command,
+}
 
 // Runs a test's commands on a machine with a store of three pages, two of which are written.
 fn with_store(scene: fn()) {
@@ -70,4 +72,57 @@ test "two commands at once act as if one ran after the other" with scenarios {
 
 test "of two runs that make the same store, one is refused" with scenarios {
   with_store(() => check_concurrent("create new --pages 1", "create new --pages 2"))
+}
+
+test "a session reads its own writes, and keeps only those that it commits" with scenarios {
+  lines = ["put 0 x", "get 0", "abort", "get 0", "", "put 2 a", "put 2 5%25%0A", "commit", "get 2"]
+  with_store(() => {
+    expect run_command("run db", input: lines.join("\n")) == printed("x\nann\ncommitted\n5%25%0A\n")
+    expect every_page.map(get => run_command(get).stdout) == ["ann", "bo", "5%\n"]
+  })
+}
+
+test "a session stops at a bad line, and drops that transaction" with scenarios {
+  with_store(() => {
+    expect run_command("run db", input: "put 0 x\nput 3 x\ncommit\n")
+      == failed(1, "line 2: there's no page 3: the pages are 0 to 2")
+    expect run_command("run db", input: "put 0 x\npot 1 x\ncommit\n").exit_code == 1
+    expect run_command("run db", input: "put 0 x\n")
+      == failed(1, "line 1: the input ended before the last writes were committed")
+    expect run_command("get db 0") == printed("ann")
+  })
+}
+
+test "a session answers as its input arrives, and reports a failed commit as in doubt"
+    with scenarios {
+  with_store(() => {
+    process = start_command("run db")
+    process.type_text("put 0 x\ncommit\n")
+    expect scenarios.becomes_true(1s, () => process.stdout() == "committed\n")
+
+    scenarios.main_host().edit_disk((edit disk) => disk.failing_syncs = 1)
+    process.type_text("put 0 y\ncommit\n")
+    expect process.wait_for_exit(1s) == 4 and process.stdout() == "committed\n"
+  })
+}
+
+test "a commit that couldn't be reported doesn't look like a refusal" with scenarios {
+  with_store(() => {
+    process = start_command("run db", piped_input: "put 0 x\ncommit\n".bytes)
+    process.close_output()
+    expect process.wait_for_exit(1s) == 4
+    expect run_command("get db 0") == printed("x")
+  })
+}
+
+test "no other command gets between a session's read and its commit" with scenarios {
+  with_store(
+    () => check_concurrent(
+      "run db",
+      "run db",
+      reads: every_page,
+      first_input: "get 0\nput 1 a\ncommit\n",
+      second_input: "get 1\nput 0 b\ncommit\n",
+    )
+  )
 }
