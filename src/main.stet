@@ -2,6 +2,7 @@
 import cli
 import io
 import system
+import ./inspect { NotDamaged }
 import ./layout { Layout, PageCount, PageSize, SlotCount }
 import ./recovery { Damaged }
 import ./session { BadLine, Unacknowledged }
@@ -14,6 +15,8 @@ type Command =
   | put(store: cli.File, Put)  // write pages, all or nothing
   | get(store: cli.File, page: Size, Get)  // print a page's bytes
   | run(store: cli.File)  // run lines of input: put PAGE TEXT, get PAGE, commit, abort
+  | inspect(store: cli.File)  // list the slots, their links and recovery's verdicts
+  | salvage(store: cli.File, page: Size, version: Size)  // print a version from a damaged store
 
 data Create {
   pages: PageCount,            // how many pages it has
@@ -38,6 +41,10 @@ Put is cli.Cli {
 
 data RepeatedPage { page: Size }
 
+fn Create.layout(self) -> Layout {
+  Layout { page_count: @pages, page_size: @page_size, slot_count: @slots }
+}
+
 fn add_write(edit transaction: Transaction, page: Size, take contents: List<u8>) {
   if transaction.has(page) { fail RepeatedPage { page } }
   transaction[page] = contents
@@ -58,27 +65,20 @@ fn put(path: Path, options: Put) {
   writer.commit(transaction)
 }
 
-fn get(path: Path, page: Size, version: Size?) {
-  var contents = List<u8>()
-  {
-    // The lock ends with this block, so that a slow pipe doesn't hold up writers.
-    reader = store.open_to_read(path)
-    contents = reader.read_version(page, version else reader.version(page))
-  }
-
-  io.write_stdout(contents)
+// The lock ends when this returns, so that a slow pipe doesn't hold up writers.
+fn get(path: Path, page: Size, version: Size?) -> List<u8> {
+  reader = store.open_to_read(path)
+  reader.read_version(page, version else reader.version(page))
 }
 
 fn run(command: Command) {
   match command {
-    :create(file, options) => slot_file.create(file.path(), Layout {
-      page_count: options.pages,
-      page_size: options.page_size,
-      slot_count: options.slots,
-    })
+    :create(file, options) => slot_file.create(file.path(), options.layout())
     :put(file, options) => put(file.path(), options)
-    :get(file, page, options) => get(file.path(), page, options.version)
+    :get(file, page, options) => io.write_stdout(get(file.path(), page, options.version))
     :run(file) => session.run(file.path())
+    :inspect(file) => inspect.print_slots(file.path())
+    :salvage(file, page, version) => io.write_stdout(inspect.salvage(file.path(), page, version))
   }
 }
 
@@ -100,6 +100,7 @@ fn main() -> u8 {
       io.Error(cause) => report(:refused, "{cause}")
       Refusal(refusal) => report(:refused, "{refusal}")
       BadLine(line) => report(:refused, "line {line.number}: {line.reason}")
+      NotDamaged(_) => report(:refused, "the store isn't damaged, so read it with get")
       RepeatedPage(repeated) => report(:usage, "page {repeated.page} is given twice")
       BadFile(problem) => report(:damaged, problem.message)
       Damaged(_) => report(:damaged, "the store is damaged: a committed version is missing")

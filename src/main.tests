@@ -126,3 +126,46 @@ test "no other command gets between a session's read and its commit" with scenar
     )
   )
 }
+
+fn flip_byte(at: Size) {
+  var bytes = scenarios.read_file_bytes("db") else panic("the scene has a store")
+  bytes[at] ^= 1
+  scenarios.write_file("db", bytes)
+}
+
+test "inspect tells a superseded ring from an unfinished one" with scenarios {
+  with_store(() => {
+    expect run_command("inspect db").stdout.count("committed, ring closed") == 2
+    expect run_command("put db -t 1=x") == printed("")
+    expect run_command("put db -t 1=y -t 2=y") == printed("")
+    flip_byte(9216)
+    expect run_command("inspect db") == printed("""
+      pages: 3, page size: 600, slots: 2
+      page 0 slot 1 at byte 5120: version 1 -> page 1 version 1, committed, ring superseded
+      page 1 slot 0 at byte 6144: version 2 -> page 1 version 2, committed
+      page 1 slot 1 at byte 7168: version 3 -> page 2 version 1, unfinished
+      page 2 slot 1 at byte 9216: torn
+
+      """)
+    expect every_page.map(get => run_command(get).stdout) == ["ann", "x", ""]
+    expect run_command("salvage db 1 3")
+      == failed(1, "the store isn't damaged, so read it with get")
+  })
+}
+
+test "a damaged store can only be inspected and salvaged" with scenarios {
+  with_store(() => {
+    expect run_command("put db -t 2=x") == printed("")
+    flip_byte(5120)
+    for command in ["get db 1", "put db -t 1=x", "run db"] {
+      expect run_command(command)
+        == failed(3, "the store is damaged: a committed version is missing")
+    }
+
+    listing = run_command("inspect db")
+    expect listing.exit_code == 3 and listing.stdout.contains("page 0 slot 1 at byte 5120: torn")
+    expect run_command("salvage db 1 1") == printed("bo")
+    expect run_command("salvage db 0 1") == failed(1, "the store doesn't have version 1 of page 0")
+    expect run_command("salvage db 3 1") == failed(1, "there's no page 3: the pages are 0 to 2")
+  })
+}
