@@ -22,6 +22,9 @@ pub type Versions { pub readonly by_page: List<Size>, pub readonly total: Size }
 
 // Returns none if the versions add up to more than a store can count.
 pub fn Versions.of(take by_page: List<Size>) -> Versions? {
+  claim (result is not none) == (old by_page.sum() <= 1 << 56)
+  claim if result is some(versions) { versions.by_page == old by_page }
+
   var total: Size = 0
   for version in by_page { total = try Size.of(total + version) }
   Versions { by_page, total }
@@ -45,6 +48,10 @@ pub fn Versions.next_ring(self, pages: [Size]) -> List<Label> {
 // Notes that a transaction on these pages has committed.
 pub fn Versions.advance(edit self, pages: [Size]) {
   require every page in pages { page < @by_page.size }
+  claim @total == old @total + pages.size and @by_page.size == old @by_page.size
+  claim every page, version in @by_page {
+    version == (old @by_page)[page] + pages.count(each => each == page)
+  }
 
   for page in pages {
     @by_page[page] += 1
@@ -76,25 +83,128 @@ fn step(heads: [Label?], page: Size) -> Step {
 
 // Gives the verdict on each page's head, and follows each link just once.
 pub fn judge(heads: [Label?]) -> List<Verdict> {
+  claim result.size == heads.size
+
+  // A head shares the verdict of the one that it names.
+  claim every page in 0..heads.size { follows_link(heads, result, page) }
+
+  // A head is unfinished only if its links lead to a missing write.
+  claim every group: SpecSet<Int> {
+    if has_no_gap(heads, group) {
+      every page, verdict in result {
+        if group.has(page) { verdict is not :unfinished }
+      }
+    }
+  }
+
   // A walk that comes back to a page of its own finds the `closed` that it started with. One that
   // joins an earlier walk finds that walk's verdict.
   var verdicts = List.filled(heads.size, Verdict.closed)
   var is_seen = List.filled(heads.size, false)
   for start in 0..heads.size {
-    var walk = List<Size>(), next: Step = :on_to(start)
-    while next is :on_to(page) and not is_seen[page] {
-      is_seen[page] = true
-      walk.push(page)
-      next = step(heads, page)
+    invariant verdicts.size == heads.size and is_seen.size == heads.size
+    invariant every page in 0..start { is_seen[page] }
+    invariant every page in 0..heads.size {
+      if is_seen[page] { follows_link(heads, verdicts, page) }
     }
 
-    verdict = match next {
+    invariant every page in 0..heads.size {
+      if is_seen[page] and step(heads, page) is :on_to(to) { is_seen[to] }
+    }
+
+    invariant every group: SpecSet<Int> {
+      if has_no_gap(heads, group) {
+        every page, verdict in verdicts {
+          if group.has(page) { verdict is not :unfinished }
+        }
+      }
+    }
+
+    (walk, end) = walk_from(heads, start, edit is_seen)
+    verdict = match end {
       :on_to(page) => verdicts[page]
       :stop(reached) => reached
     }
 
-    for page in walk { verdicts[page] = verdict }
+    spec earlier = verdicts
+    for at, page in walk {
+      invariant verdicts.size == heads.size
+      invariant every other in 0..heads.size {
+        verdicts[other] == if walk[..at].has(other) { verdict } else { earlier[other] }
+      }
+
+      verdicts[page] = verdict
+    }
   }
 
   verdicts
+}
+
+// Follows links until they stop or reach a page that has been seen. Returns the pages that it
+// passed, and the step that ended it.
+fn walk_from(heads: [Label?], start: Size, edit is_seen: [Bool]) -> (List<Size>, Step) {
+  require start < heads.size, is_seen.size == heads.size
+  claim is_walk(heads, result.0, result.1, old is_seen, is_seen)
+  claim is_seen[start] and if result.1 is :on_to(page) { is_seen[page] }
+
+  var walk = List<Size>(), next: Step = :on_to(start)
+  while next is :on_to(page) and not is_seen[page] {
+    invariant is_walk(heads, walk, next, old is_seen, is_seen)
+    invariant is_seen[start] or next == :on_to(start)
+
+    is_seen[page] = true
+    walk.push(page)
+    next = step(heads, page)
+  }
+
+  (walk, next)
+}
+
+spec fn follows_link(heads: [Label?], verdicts: [Verdict], page: Size) -> Bool {
+  require page < heads.size, verdicts.size == heads.size
+
+  match step(heads, page) {
+    :on_to(next) => verdicts[page] == verdicts[next]
+    :stop(verdict) => verdicts[page] == verdict
+  }
+}
+
+spec fn stays_within(next: Step, group: SpecSet<Int>) -> Bool {
+  match next {
+    :on_to(page) => group.has(page)
+    :stop(verdict) => verdict is not :unfinished
+  }
+}
+
+// No link leads out of this group of pages, or to a missing write.
+spec fn has_no_gap(heads: [Label?], group: SpecSet<Int>) -> Bool {
+  every page in 0..heads.size {
+    if group.has(page) { stays_within(step(heads, page), group) }
+  }
+}
+
+// `walk` has the pages that were newly seen, and the links from any of them lead to `end`.
+spec fn is_walk(
+  heads: [Label?],
+  walk: [Size],
+  end: Step,
+  was_seen: [Bool],
+  is_seen: [Bool],
+) -> Bool {
+  was_seen.size == heads.size
+    and is_seen.size == heads.size
+    and (if end is :on_to(page) { page < heads.size })
+    and (every page, seen in is_seen { seen == (was_seen[page] or walk.has(page)) })
+    and (every page in walk {
+      page < heads.size
+        and not was_seen[page]
+        and (step(heads, page) == end or (step(heads, page) is :on_to(next) and walk.has(next)))
+    })
+    and every group: SpecSet<Int> {
+      if has_no_gap(heads, group) {
+        every page in walk {
+          if group.has(page) { stays_within(end, group) }
+        }
+      }
+    }
 }
