@@ -1,6 +1,8 @@
 // Recovery: which slot a version goes in, and what a store's slots say has been committed.
 import ./rings { Label, Verdict, Versions }
 
+part recovery_proofs
+
 // What a slot was found to hold. A torn slot is one that fails its checksum.
 pub type Slot = blank | torn | intact(Label)
 
@@ -16,6 +18,11 @@ pub fn slot_for(version: Size, slot_count: Size) -> Size {
 
 // Returns the newest intact version in a page's slots.
 pub fn head(slots: [Slot]) -> Label? {
+  claim if result is some(label) { slots.has(:intact(label)) and label.version > 0 }
+  claim every slot in slots {
+    if slot is :intact(label) { label.version <= (result?.version else 0) }
+  }
+
   var newest: Label? = none
   for slot in slots {
     if slot is :intact(label) and label.version > (newest?.version else 0) { newest = label }
@@ -26,7 +33,34 @@ pub fn head(slots: [Slot]) -> Label? {
 
 // Returns the verdict on each page's head.
 pub fn verdicts(pages: [List<Slot>]) -> List<Verdict> {
-  rings.judge(pages.map(slots => head(slots)))
+  claim result.size == pages.size
+
+  // A head is judged unfinished exactly if it wasn't committed.
+  claim every truth: Truth {
+    if stands_for(pages, truth) {
+      every page in 0..pages.size {
+        (result[page] is :unfinished) == (head_version(pages[page]) > truth.committed[page])
+      }
+    }
+  }
+
+  heads = pages.map(slots => head(slots))
+  found = rings.judge(heads)
+  prove every truth: Truth {
+    if stands_for(pages, truth) {
+      every page in 0..pages.size {
+        (found[page] is :unfinished) == (head_version(pages[page]) > truth.committed[page])
+      }
+    }
+  } by {
+    prove every page in 0..pages.size { is_true_head(page, heads[page], truth) } by {
+      head_is_true(pages, truth, page)
+    }
+
+    verdicts_are_true(heads, found, truth)
+  }
+
+  found
 }
 
 // Only a head can be unfinished, so the version before it is committed.
@@ -37,8 +71,21 @@ fn committed_version(slots: [Slot], verdict: Verdict) -> Size {
 
 // Works out each page's committed version from its slots.
 pub fn recover(pages: [List<Slot>]) -> Versions fails Damaged {
+  // Recovery finds just what was committed, and never takes a crash for damage.
+  claim every truth: Truth {
+    if stands_for(pages, truth) { succeeds and result.by_page == truth.committed }
+  }
+
   found = verdicts(pages)
   by_page = List.filled_by(pages.size, page => committed_version(pages[page], found[page]))
+  prove every truth: Truth {
+    if stands_for(pages, truth) { by_page == truth.committed }
+  } by {
+    prove every page in 0..pages.size { by_page[page] == truth.committed[page] } by {
+      head_is_true(pages, truth, page)
+    }
+  }
+
   versions = Versions.of(by_page) else fail Damaged {}
   for page, slots in pages {
     if not is_accounted_for(slots, versions.by_page[page], versions.total) { fail Damaged {} }
@@ -64,4 +111,49 @@ pub fn Slot.is_debris(self, committed: Size) -> Bool {
     :torn => true
     :intact(label) => label.version > committed
   }
+}
+
+// What has really happened to a store, which recovery can't see. `committed` has each page's
+// committed version. For each page of an unfinished transaction, `links_to_gap` says how far along
+// the ring there's a write that never arrived.
+pub spec data Truth { committed: List<Int>, links_to_gap: List<Int> }
+
+// The slots are ones that the engine could have left, if this is the truth. guarantees.stet proves
+// that it holds of a new store, and after every commit, crash and wipe.
+pub spec fn stands_for(pages: [List<Slot>], truth: Truth) -> Bool {
+  truth.committed.size == pages.size
+    and truth.links_to_gap.size == pages.size
+    and truth.committed.sum() <= 1 << 56
+    and (every page, slots in pages {
+      slots.size >= 2 and holds_version(slots, truth.committed[page])
+    })
+    and every page, slots in pages {
+      every slot in slots {
+        if slot is :intact(label) {
+          is_committed(page, label, truth) or leads_to_gap(page, label, truth)
+        }
+      }
+    }
+}
+
+pub spec fn holds_version(slots: [Slot], version: Int) -> Bool {
+  version == 0
+    or (version > 0
+      and slots.size > 0
+      and slots[version % slots.size] is :intact(label)
+      and label.version == version)
+}
+
+pub spec fn is_committed(page: Int, label: Label, truth: Truth) -> Bool {
+  own = truth.committed.get(page) else return false
+  next = truth.committed.get(label.next.page) else return false
+  label.version <= own and 0 < label.next.version <= next and label.total <= truth.committed.sum()
+}
+
+pub spec fn leads_to_gap(page: Int, label: Label, truth: Truth) -> Bool {
+  own = truth.committed.get(page) else return false
+  next = truth.committed.get(label.next.page) else return false
+  from_here = truth.links_to_gap.get(page) else return false
+  from_next = truth.links_to_gap.get(label.next.page) else return false
+  label.version == own + 1 and label.next.version == next + 1 and 0 <= from_next < from_here
 }

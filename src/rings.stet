@@ -160,7 +160,7 @@ fn walk_from(heads: [Label?], start: Size, edit is_seen: [Bool]) -> (List<Size>,
   (walk, next)
 }
 
-spec fn follows_link(heads: [Label?], verdicts: [Verdict], page: Size) -> Bool {
+pub spec fn follows_link(heads: [Label?], verdicts: [Verdict], page: Size) -> Bool {
   require page < heads.size, verdicts.size == heads.size
 
   match step(heads, page) {
@@ -177,7 +177,7 @@ spec fn stays_within(next: Step, group: SpecSet<Int>) -> Bool {
 }
 
 // No link leads out of this group of pages, or to a missing write.
-spec fn has_no_gap(heads: [Label?], group: SpecSet<Int>) -> Bool {
+pub spec fn has_no_gap(heads: [Label?], group: SpecSet<Int>) -> Bool {
   every page in 0..heads.size {
     if group.has(page) { stays_within(step(heads, page), group) }
   }
