@@ -33,6 +33,18 @@ pub fn Versions.of(take by_page: List<Size>) -> Versions? {
 // Labels the writes of a transaction on these pages, no two of which may be the same.
 pub fn Versions.next_ring(self, pages: [Size]) -> List<Label> {
   require every page in pages { page < @by_page.size }
+  claim result.size == pages.size
+  claim every i, label in result {
+    label.page == pages[i]
+      and label.version == @by_page[pages[i]] + 1
+      and label.total == @total + pages.size
+  }
+
+  // Each write names the next, and the last names the first.
+  claim every i, label in result {
+    label.next.page == pages[if i + 1 < pages.size { i + 1 } else { 0 }]
+      and label.next.version == @by_page[label.next.page] + 1
+  }
 
   List.filled_by(pages.size, i => {
     next = pages[if i + 1 < pages.size { i + 1 } else { 0 }]

@@ -1,0 +1,118 @@
+// The proof that the commit protocol is right, for every history of commits, crashes and wipes.
+//
+// It uses the engine's own next_ring, slot_for, is_debris and recover. What it assumes of the disk
+// and of the code that writes to it is all in `can_follow`.
+import ./recovery { Slot, Truth, recover, slot_for, stands_for }
+import ./rings { Label, Versions }
+
+part guarantees_proofs
+
+// An attempt to commit the pages in `written`, or a wipe if there are none. `versions` are those
+// that the engine starts from, and `after` is what the slots hold once it's over, however it ended.
+pub data Event {
+  versions: Versions,
+  written: List<Size>,
+  ring: List<Label>,
+  after: List<List<Slot>>,
+}
+
+// After any history, recovery succeeds, and each page's version counts just the transactions whose
+// writes all landed. So one that's missing a write never shows, and one that finished always does.
+pub proof fn recovery_finds_what_finished(start: [List<Slot>], history: [Event]) {
+  require is_new(start), is_history(start, history), history.size > 0
+  claim recover(history[history.size - 1].after) succeeds
+  claim is_tally(recover(history[history.size - 1].after).by_page, start.size, history)
+
+  history_is_true(start, history)
+}
+
+// The claims above aren't empty: a crash that tears one of two writes is such a history.
+pub proof fn a_torn_commit_is_a_history(versions: Versions, event: Event) {
+  require versions.by_page == [0, 0], event.versions == versions, event.written == [0, 1]
+  require versions.next_ring(event.written) returns _,
+    event.ring == versions.next_ring(event.written)
+  require event.after == [[:blank, :intact(event.ring[0])], [:blank, :torn]]
+  claim is_history([[:blank, :blank], [:blank, :blank]], [event]) and not has_finished(event)
+}
+
+spec fn is_new(pages: [List<Slot>]) -> Bool {
+  every slots in pages {
+    slots.size >= 2 and every slot in slots { slot is :blank }
+  }
+}
+
+// Each event starts from the versions that have finished so far. The engine gets those from
+// recovery, by the claim above, or from its last commit, by the claims of `Versions.advance`.
+spec fn is_history(start: [List<Slot>], history: [Event]) -> Bool {
+  event = history.last() else return true
+  earlier = history[..history.size - 1]
+  is_history(start, earlier)
+    and is_tally(event.versions.by_page, start.size, earlier)
+    and can_follow(slots_after(start, earlier), event)
+}
+
+spec fn slots_after(start: [List<Slot>], history: [Event]) -> [List<Slot>] {
+  if history.last() is some(event) { event.after } else { start }
+}
+
+spec fn is_tally(by_page: [Size], page_count: Int, history: [Event]) -> Bool {
+  by_page.size == page_count
+    and every page, version in by_page { version == commit_count(history, page) }
+}
+
+spec fn commit_count(history: [Event], page: Int) -> Int {
+  history.count(event => has_finished(event) and writes(event, page))
+}
+
+spec fn writes(event: Event, page: Int) -> Bool {
+  any each in event.written { each == page }
+}
+
+spec fn has_finished(event: Event) -> Bool {
+  every label in event.ring { has_landed(label, event.after) }
+}
+
+spec fn has_landed(label: Label, pages: [List<Slot>]) -> Bool {
+  label.page < pages.size and pages[label.page].has(:intact(label))
+}
+
+spec fn can_follow(before: [List<Slot>], event: Event) -> Bool {
+  event.after.size == before.size
+    and event.versions.by_page.size == before.size
+    and is_ring(event)
+    and (every page, slots in before { event.after[page].size == slots.size })
+    and every page, slots in before {
+      every at, was in slots { can_become(was, event, page, at) }
+    }
+}
+
+// The ring is the one that the engine makes for these pages, which are all different.
+spec fn is_ring(event: Event) -> Bool {
+  (every page in event.written { page < event.versions.by_page.size })
+    and (every j in 0..event.written.size {
+      every i in 0..j { event.written[i] != event.written[j] }
+    })
+    and event.versions.next_ring(event.written) returns _
+    and event.versions.next_ring(event.written) == event.ring
+}
+
+// What one event can do to one slot.
+spec fn can_become(was: Slot, event: Event, page: Int, at: Int) -> Bool {
+  committed = event.versions.by_page.get(page) else return false
+  slots = event.after.get(page) else return false
+  now = slots.get(at) else return false
+
+  // A commit starts only when a wipe has removed every unfinished version.
+  if event.written.size > 0 and was is :intact(_) and was.is_debris(committed) { return false }
+
+  // Any write may be lost, and a wipe may stop anywhere.
+  if now == was { return true }
+  if now is not :intact(_) and (was is :blank or was.is_debris(committed)) { return true }
+
+  // A write that isn't lost either lands, or destroys what the slot held.
+  any label in event.ring {
+    label.page == page
+      and slot_for(label.version, slots.size) == at
+      and (now == :intact(label) or now is not :intact(_))
+  }
+}
