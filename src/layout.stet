@@ -37,6 +37,21 @@ pub fn Layout.offset(self, page: Size, slot: Size) -> Int {
   header_size + (page * @slot_count + slot) * @slot_size()
 }
 
+// A write to one slot can't touch the header or any other slot.
+pub proof fn slots_are_apart(
+  shape: Layout,
+  page: Size,
+  slot: Size,
+  later_page: Size,
+  later_slot: Size,
+) {
+  require later_page < shape.page_count, slot < shape.slot_count, later_slot < shape.slot_count
+  require page < later_page or (page == later_page and slot < later_slot)
+  claim header_size <= shape.offset(page, slot)
+  claim shape.offset(page, slot) + shape.slot_size() <= shape.offset(later_page, later_slot)
+  claim shape.offset(later_page, later_slot) + shape.slot_size() <= shape.file_size()
+}
+
 // Returns `size` bytes: a checksum, the numbers, the contents and then zeros.
 fn sealed(numbers: [Size], contents: [u8], size: Size) -> List<u8> {
   start = 8 + 8 * numbers.size
@@ -67,6 +82,7 @@ pub fn decode_header(header: [u8]) -> Layout? {
 
 pub fn Layout.encode_slot(self, label: Label, contents: [u8]) -> List<u8> {
   require contents.size <= @page_size
+  claim result.size == @slot_size()
 
   sealed(
     [label.page, label.version, label.next.page, label.next.version, label.total, contents.size],

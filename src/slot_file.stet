@@ -11,6 +11,7 @@ pub table BadFile | message: Str {
   wrong_size      | "the store is damaged: its size isn't what its header says"
 }
 
+pub data Place { page: Size, slot: Size }
 pub type SlotFile { pub readonly file: io.File, pub readonly layout: Layout }
 
 // Makes a file of blank slots, whole or not at all. It replaces nothing but an empty file.
@@ -98,10 +99,10 @@ pub fn SlotFile.rewrite(self, label: Label) {
 
 // Makes a slot read as torn. It leaves the contents alone, because a wipe that was itself torn
 // could supply the very bytes that a torn version lacks.
-pub fn SlotFile.spoil(self, page: Size, slot: Size) {
-  @file.write_at(@layout.offset(page, slot), [u8(0xff); label_size])
+pub fn SlotFile.spoil(self, place: Place) {
+  @file.write_at(@layout.offset(place.page, place.slot), [u8(0xff); label_size])
 }
 
-pub fn SlotFile.blank(self, page: Size, slot: Size) {
-  @file.write_at(@layout.offset(page, slot), [u8(0); label_size])
+pub fn SlotFile.blank(self, place: Place) {
+  @file.write_at(@layout.offset(place.page, place.slot), [u8(0); label_size])
 }

@@ -7,7 +7,7 @@ import io
 import ./layout { Layout }
 import ./recovery { Damaged, Slot }
 import ./rings { Versions }
-import ./slot_file { SlotFile }
+import ./slot_file { Place, SlotFile }
 
 // The new contents of each page that a transaction writes.
 pub type Transaction = Map<Size, List<u8>>
@@ -38,6 +38,8 @@ pub type Writer { pub readonly reader: Reader, is_in_doubt: Bool = false }
 
 // Writes nothing, and so leaves any debris for the next writer.
 pub fn open_to_read(path: Path) -> Reader {
+  claim never uses files except [files.read, io.File.lock, io.File.sync]
+
   slots = slot_file.open_to_read(path)
 
   // A writer that was killed may have closed a ring that a power cut could still break.
@@ -47,6 +49,13 @@ pub fn open_to_read(path: Path) -> Reader {
 }
 
 pub fn open_to_write(path: Path) -> Writer {
+  // No commit can start before the store is settled, and a damaged store is left as it is.
+  claim if succeeds {
+    any settle(_, _, settled) returned _ { settled == result.reader.versions }
+  }
+
+  claim before io.File.write_at(_, _, _) { recovery.recover returned _ }
+
   slots = slot_file.open_to_write(path)
   pages = slots.scan()
   versions = recovery.recover(pages)
@@ -59,24 +68,73 @@ pub fn open_to_write(path: Path) -> Writer {
 
 // Puts recovery's decisions on the disk, so that later commits can build on them.
 fn settle(slots: SlotFile, pages: [List<Slot>], versions: Versions) {
-  var debris = List<(Size, Size)>()
-  for page, found in pages {
-    for at, slot in found {
-      if slot.is_debris(versions.by_page[page]) {
-        debris.push((page, at))
-      } else if slot is :intact(label) and label.total == versions.total {
-        // This is part of the latest commit, whose flush may have failed. Its bytes would then
-        // still read back, but no later flush would save them.
-        slots.rewrite(label)
-      }
+  claim if succeeds { io.File.sync returned _ }
+
+  // All the debris is wiped, and nothing else is.
+  claim before io.File.sync(_) {
+    every place: Place {
+      if is_debris_at(pages, versions, place) { SlotFile.spoil(_, place) returned _ }
     }
   }
 
+  claim before SlotFile.spoil(_, place) { is_debris_at(pages, versions, place) }
+
   // Debris looks blank only once it's gone from the disk. If it were blanked at once and the flush
   // failed, the next run would see nothing to wipe, and a restart would bring the debris back.
-  for (page, slot) in debris { slots.spoil(page, slot) }
+  claim before SlotFile.blank(_, place) {
+    is_debris_at(pages, versions, place) and io.File.sync returned _
+  }
+
+  debris = find_debris(pages, versions)
+  rewrite_latest_commit(slots, pages, versions)
+  for at, place in debris {
+    invariant every done in debris[..at] { SlotFile.spoil(_, done) returned _ }
+
+    slots.spoil(place)
+  }
+
   slots.file.sync()
-  for (page, slot) in debris { slots.blank(page, slot) }
+  for place in debris { slots.blank(place) }
+}
+
+// The latest commit's flush may have failed. Its bytes would then still read back, but no later
+// flush would save them.
+fn rewrite_latest_commit(slots: SlotFile, pages: [List<Slot>], versions: Versions) {
+  for found in pages {
+    for slot in found {
+      if slot is :intact(label) and label.total == versions.total { slots.rewrite(label) }
+    }
+  }
+}
+
+fn find_debris(pages: [List<Slot>], versions: Versions) -> List<Place> {
+  claim every place: Place { result.has(place) == is_debris_at(pages, versions, place) }
+
+  var debris = List<Place>()
+  for page, found in pages {
+    invariant every place: Place {
+      debris.has(place) == (place.page < page and is_debris_at(pages, versions, place))
+    }
+
+    for slot in 0..found.size {
+      invariant every place: Place {
+        debris.has(place)
+          == ((place.page < page or (place.page == page and place.slot < slot))
+            and is_debris_at(pages, versions, place))
+      }
+
+      if found[slot].is_debris(versions.by_page[page]) { debris.push(Place { page, slot }) }
+    }
+  }
+
+  debris
+}
+
+spec fn is_debris_at(pages: [List<Slot>], versions: Versions, place: Place) -> Bool {
+  versions.by_page.get(place.page) is some(committed)
+    and pages.get(place.page) is some(found)
+    and found.get(place.slot) is some(slot)
+    and slot.is_debris(committed)
 }
 
 pub fn Reader.layout(self) -> Layout { @slots.layout }
@@ -91,6 +149,10 @@ pub fn Reader.read(self, page: Size) -> List<u8> { @read_version(page, @version(
 
 // Returns a committed version whose slot hasn't been reused yet. Version 0 is empty.
 pub fn Reader.read_version(self, page: Size, version: Size) -> List<u8> {
+  claim if succeeds {
+    @versions.by_page.get(page) is some(newest) and version <= newest
+  }
+
   committed = @version(page)
   if version == 0 { return [] }
   if version <= committed and @slots.read_version(page, version) is some(contents) {
@@ -110,6 +172,29 @@ pub fn Writer.check_write(self, page: Size, contents: [u8]) {
 
 // Makes all of the transaction durable. After InDoubt, the store has to be opened again.
 pub fn Writer.commit(edit self, transaction: Transaction) fails Refusal | InDoubt {
+  // A commit costs one write for each page, and then one flush.
+  claim if succeeds and transaction.size > 0 {
+    io.File.sync.calls.size == 1 and io.File.sync returned _
+  }
+
+  claim if succeeds {
+    io.File.write_at.calls.size == transaction.size and io.File.write_at never failed
+  }
+
+  claim before io.File.write_at(_, _, _) { io.File.sync never called }
+  claim never uses files except [io.File.write_at, io.File.sync]
+
+  // It writes only the next version of each page, with the contents that it was given.
+  claim before SlotFile.write_version(_, label, contents) {
+    (old @reader.versions.by_page).get(label.page) == label.version - 1
+      and transaction.get(label.page) == contents
+  }
+
+  // A failed commit isn't shown, and nothing is written on top of what it left.
+  claim if fails { @reader.versions == old @reader.versions }
+  claim if fails and io.File.write_at called { fails InDoubt and @is_in_doubt }
+  claim if old @is_in_doubt { @is_in_doubt and io.File.write_at never called }
+
   if @is_in_doubt { fail Refusal.must_reopen }
   for page, contents in transaction { @check_write(page, contents) }
   if transaction.is_empty() { return }
@@ -117,6 +202,7 @@ pub fn Writer.commit(edit self, transaction: Transaction) fails Refusal | InDoub
   pages = transaction.keys()
   @is_in_doubt = true
   {
+    // allow(slow-guard): checking the page numbers once more costs nothing beside writing them.
     for label in @reader.versions.next_ring(pages) {
       @reader.slots.write_version(label, transaction[label.page])
     }
