@@ -57,9 +57,6 @@ proof fn committed_slots_are_kept(before: [List<Slot>], truth: Truth, event: Eve
 proof fn wipe_is_true(before: [List<Slot>], truth: Truth, event: Event) {
   require is_next(before, truth, event), event.written.size == 0
   claim stands_for(event.after, next_truth(truth, event))
-
-  committed_slots_are_kept(before, truth, event)
-  prove next_truth(truth, event) == truth
 }
 
 proof fn landed_in_its_slot(before: [List<Slot>], truth: Truth, event: Event, i: Int) {
@@ -67,19 +64,12 @@ proof fn landed_in_its_slot(before: [List<Slot>], truth: Truth, event: Event, i:
     0 <= i < event.ring.size,
     has_landed(event.ring[i], event.after)
   claim recovery.holds_version(event.after[event.ring[i].page], event.ring[i].version)
-
-  label = event.ring[i]
-  if event.after[label.page].find(:intact(label)) is some(at) {
-    prove can_become(before[label.page][at], event, label.page, at)
-    prove at == slot_for(label.version, event.after[label.page].size)
-  }
 }
 
 proof fn commit_is_true(before: [List<Slot>], truth: Truth, event: Event) {
   require is_next(before, truth, event), event.written.size > 0, has_finished(event)
   claim stands_for(event.after, next_truth(truth, event))
 
-  committed_slots_are_kept(before, truth, event)
   next = next_truth(truth, event)
   prove next.committed == advanced(truth.committed, event.written)
   prove next.committed.sum() == event.ring[0].total
@@ -99,7 +89,6 @@ proof fn crash_is_true(before: [List<Slot>], truth: Truth, event: Event) {
 
   committed_slots_are_kept(before, truth, event)
   next = next_truth(truth, event)
-  prove next.committed == truth.committed
   prove every label in event.ring {
     if has_landed(label, event.after) { recovery.leads_to_gap(label.page, label, next) }
   }
@@ -118,7 +107,6 @@ proof fn history_is_true(start: [List<Slot>], history: [Event]) {
     history_is_true(start, earlier)
     before = slots_after(start, earlier)
     truth = truth_after(start, earlier)
-    prove is_next(before, truth, event)
     if event.written.size == 0 {
       wipe_is_true(before, truth, event)
     } else if has_finished(event) {

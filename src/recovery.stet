@@ -53,10 +53,6 @@ pub fn verdicts(pages: [List<Slot>]) -> List<Verdict> {
       }
     }
   } by {
-    prove every page in 0..pages.size { is_true_head(page, heads[page], truth) } by {
-      head_is_true(pages, truth, page)
-    }
-
     verdicts_are_true(heads, found, truth)
   }
 
@@ -80,10 +76,6 @@ pub fn recover(pages: [List<Slot>]) -> Versions fails Damaged {
   by_page = List.filled_by(pages.size, page => committed_version(pages[page], found[page]))
   prove every truth: Truth {
     if stands_for(pages, truth) { by_page == truth.committed }
-  } by {
-    prove every page in 0..pages.size { by_page[page] == truth.committed[page] } by {
-      head_is_true(pages, truth, page)
-    }
   }
 
   versions = Versions.of(by_page) else fail Damaged {}

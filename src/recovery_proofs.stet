@@ -10,11 +10,6 @@ spec fn is_true_head(page: Int, found: Label?, truth: Truth) -> Bool {
     or leads_to_gap(page, label, truth)
 }
 
-proof fn head_is_true(pages: [List<Slot>], truth: Truth, page: Int) {
-  require stands_for(pages, truth), 0 <= page < pages.size
-  claim is_true_head(page, head(pages[page]), truth)
-}
-
 // The verdict at the gap passes back along the links.
 proof fn gap_is_found(heads: [Label?], found: [Verdict], truth: Truth, page: Size) {
   require found.size == heads.size <= Size.max_items(),

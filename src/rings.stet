@@ -114,7 +114,6 @@ pub fn judge(heads: [Label?]) -> List<Verdict> {
   var verdicts = List.filled(heads.size, Verdict.closed)
   var is_seen = List.filled(heads.size, false)
   for start in 0..heads.size {
-    invariant verdicts.size == heads.size and is_seen.size == heads.size
     invariant every page in 0..start { is_seen[page] }
     invariant every page in 0..heads.size {
       if is_seen[page] { follows_link(heads, verdicts, page) }
@@ -122,14 +121,6 @@ pub fn judge(heads: [Label?]) -> List<Verdict> {
 
     invariant every page in 0..heads.size {
       if is_seen[page] and step(heads, page) is :on_to(to) { is_seen[to] }
-    }
-
-    invariant every group: SpecSet<Int> {
-      if has_no_gap(heads, group) {
-        every page, verdict in verdicts {
-          if group.has(page) { verdict is not :unfinished }
-        }
-      }
     }
 
     (walk, end) = walk_from(heads, start, edit is_seen)
@@ -140,7 +131,6 @@ pub fn judge(heads: [Label?]) -> List<Verdict> {
 
     spec earlier = verdicts
     for at, page in walk {
-      invariant verdicts.size == heads.size
       invariant every other in 0..heads.size {
         verdicts[other] == if walk[..at].has(other) { verdict } else { earlier[other] }
       }
@@ -161,6 +151,7 @@ fn walk_from(heads: [Label?], start: Size, edit is_seen: [Bool]) -> (List<Size>,
 
   var walk = List<Size>(), next: Step = :on_to(start)
   while next is :on_to(page) and not is_seen[page] {
+    // What has been walked so far is a walk that ends at `next`.
     invariant is_walk(heads, walk, next, old is_seen, is_seen)
     invariant is_seen[start] or next == :on_to(start)
 

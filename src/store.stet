@@ -112,10 +112,6 @@ fn find_debris(pages: [List<Slot>], versions: Versions) -> List<Place> {
 
   var debris = List<Place>()
   for page, found in pages {
-    invariant every place: Place {
-      debris.has(place) == (place.page < page and is_debris_at(pages, versions, place))
-    }
-
     for slot in 0..found.size {
       invariant every place: Place {
         debris.has(place)
