@@ -115,6 +115,17 @@ test "a commit that couldn't be reported doesn't look like a refusal" with scena
   })
 }
 
+test "a session that has had no input yet doesn't lock out the command that feeds it"
+    with scenarios {
+  with_store(() => {
+    process = start_command("run db")
+    expect process.wait_for_exit(1s) is none
+    expect start_command("get db 0").wait_for_exit(1s) == 0
+    process.close_input()
+    expect process.wait_for_exit(1s) == 0
+  })
+}
+
 test "no other command gets between a session's read and its commit" with scenarios {
   with_store(
     () => check_concurrent(

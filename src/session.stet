@@ -55,8 +55,11 @@ fn answer(request: Request, edit writer: Writer, edit pending: Transaction) {
 }
 
 pub fn run(path: Path) {
-  var writer = store.open_to_write(path), pending: Transaction = Map()
-  var input = io.stdin(), number = 0
+  // The input may be piped from a `get` on this store, so wait for some before taking the lock.
+  var input = io.stdin()
+  _ = input.fill(1)
+
+  var writer = store.open_to_write(path), pending: Transaction = Map(), number = 0
   while input.read_line() is some(line) {
     number += 1
     if line.is_empty() { continue }
