@@ -42,8 +42,9 @@ pub fn open_to_read(path: Path) -> Reader {
 
   slots = slot_file.open_to_read(path)
 
-  // A writer that was killed may have closed a ring that a power cut could still break.
-  slots.file.sync()
+  // A writer that was killed may have closed a ring that a power cut could still break. A
+  // read-only disk has nothing to flush, and may refuse to try.
+  slots.file.sync() catch io.Error { reason: :invalid | :read_only, .. } {}
   versions = recovery.recover(slots.scan())
   Reader { slots, versions }
 }

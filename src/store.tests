@@ -100,3 +100,13 @@ test "damage is reported, and the file is left as it is" {
   expect Disk.changes_tried == changes
   expect open_to_read("db") fails Damaged {}
 }
+
+test "a store can be read from a read-only disk, but not after a flush that fails" {
+  _ = new_store()
+  put([0], "a")
+  Disk.sync_yielding.answer_next(:failed(each(:invalid, :read_only)))
+  expect open_to_read("db").texts() == ["a", "", ""]
+
+  Disk.sync_yielding.answer_next(:failed(:other))
+  expect open_to_read("db") fails io.Error { reason: :other, .. }
+}
