@@ -22,6 +22,11 @@ pub fn create(path: Path, shape: Layout) {
   is_vacant = io.stat(path) is some(found) and found.kind is :file and found.size == 0
   if not is_vacant { fail io.error(path, :exists) }
 
+  // Don't fill the disk just to find that the store won't fit. Not every disk reports its space.
+  if Disk.free_space(placeholder.handle) is :ok(free) and free < shape.file_size() {
+    fail io.error(path, :full)
+  }
+
   // The zeros are really written, so that a commit never has to find room on the disk.
   zeros = List.filled(min(chunk_size, shape.file_size()), u8(0))
   io.save_with(path, add => {

@@ -26,6 +26,17 @@ test "a file is replaced only if it's empty" {
   expect Fs.files["notes"] == "x".bytes
 }
 
+test "a store that won't fit is refused before any of it is written" {
+  expect create("db", Layout {
+    page_count: 1 << 32,
+    page_size: 1 << 24,
+    slot_count: 32,
+  }) fails io.Error { reason: :full, .. }
+
+  expect Disk.write_at never called
+  create("db", small)
+}
+
 test "a page's versions take its slots in turn" {
   create("db", small)
   slots = open_to_write("db")
