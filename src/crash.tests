@@ -90,3 +90,16 @@ test "a ring that a failed flush left only in memory is saved before anything bu
   reader = store.open_to_read("db")
   expect reader.read(0) == "a".bytes and reader.read(1) == "b".bytes
 }
+
+test "a power cut that garbles a commit's writes loses only that commit" {
+  slot_file.create("db", Layout { page_count, page_size: 4000, slot_count: 2 })
+  var writer = store.open_to_write("db")
+  for byte in "ab".bytes { writer.commit(writing([0, 1], byte)) }
+  Disk.garbles_torn_writes = true
+  Disk.power_loss_after = each(0..3)
+  expect writer.commit(writing([0, 1], 'c')) fails InDoubt { .. }
+
+  Disk.restart(each(0..20))
+  reader = store.open_to_read("db")
+  expect concat([reader.read(0), reader.read(1)]).utf8_lossy() is "bb" | "cc"
+}

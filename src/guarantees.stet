@@ -107,7 +107,10 @@ spec fn can_become(was: Slot, event: Event, page: Int, at: Int) -> Bool {
 
   // Any write may be lost, and a wipe may stop anywhere.
   if now == was { return true }
-  if now is not :intact(_) and (was is :blank or was.is_debris(committed)) { return true }
+  if was.is_debris(committed) and now is not :intact(_) { return true }
+
+  // A wipe doesn't flush its last step, so the slot that had debris may go back to being torn.
+  if was is :blank and now is :torn and at == (committed + 1) % slots.size { return true }
 
   // A write that isn't lost either lands, or destroys what the slot held.
   any label in event.ring {

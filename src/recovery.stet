@@ -89,10 +89,9 @@ pub fn recover(pages: [List<Slot>]) -> Versions fails Damaged {
 // If the disk spoils a committed version, its ring looks unfinished. But the versions then add up
 // to less than a later transaction counted, which gives the damage away.
 fn is_accounted_for(slots: [Slot], version: Size, total: Size) -> Bool {
-  version == 0
-    or slots.any(
-      slot => slot is :intact(label) and label.version == version and label.total <= total
-    )
+  // Version 1 goes in slot 1. So if slot 0 has been used, the page has had a committed version.
+  if version == 0 { return slots.first() == :blank }
+  slots.any(slot => slot is :intact(label) and label.version == version and label.total <= total)
 }
 
 // Debris is what an unfinished transaction leaves, and it has to be wiped before the next commit.
@@ -129,7 +128,7 @@ pub spec fn stands_for(pages: [List<Slot>], truth: Truth) -> Bool {
 }
 
 pub spec fn holds_version(slots: [Slot], version: Int) -> Bool {
-  version == 0
+  (version == 0 and slots.first() == :blank)
     or (version > 0
       and slots.size > 0
       and slots[version % slots.size] is :intact(label)

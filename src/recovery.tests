@@ -103,3 +103,32 @@ test "losing the version under an unfinished one is damage" {
   world.pages[0][1] = :torn
   expect recover(world.pages) fails Damaged {}
 }
+
+test "a page whose every slot is torn isn't taken for an unwritten one" {
+  var world = World(1, 2)
+  for _ in 0..3 { world.attempt([(0, :lands)]) }
+  world.pages[0] = [:torn, :torn]
+  expect recover(world.pages) fails Damaged {}
+}
+
+type Quarter = Int where 0 <= it < 4
+
+test "damage never shows part of a transaction" (
+  history: List<[Bool; 4]>,
+  damage: List<(Quarter, Bool)>,
+) {
+  var world = World(4, 2)
+  var states: List<List<Size>> = [world.committed]
+  for is_written in history {
+    pages = [Size(0), 1, 2, 3].filter(page => is_written[page])
+    world.attempt(pages.map(page => (page, Fate.lands)))
+    states.push_unique(world.committed)
+  }
+
+  // Each slot that's lost is either reported, or costs at most the latest transaction that's left.
+  for earlier_losses, (page, slot) in damage {
+    world.pages[page][Int(slot)] = :torn
+    versions = recover(world.pages) catch Damaged(_) { continue }
+    expect states.last_items(earlier_losses + 2).has(versions.by_page)
+  }
+}
