@@ -187,6 +187,14 @@ pub fn Writer.commit(edit self, transaction: Transaction) fails Refusal | InDoub
       and transaction.get(label.page) == contents
   }
 
+  // Its pages move on by one version, and the others stay.
+  claim if succeeds {
+    every page, version in @reader.versions.by_page {
+      (old @reader.versions.by_page).get(page)
+        == version - if transaction.has(page) { 1 } else { 0 }
+    }
+  }
+
   // A failed commit isn't shown, and nothing is written on top of what it left.
   claim if fails { @reader.versions == old @reader.versions }
   claim if fails and io.File.write_at called { fails InDoubt and @is_in_doubt }
