@@ -51,14 +51,15 @@ pages (1 GB) took 0.3 s and 180 MB.
   succeeds, and each page's version number counts just the transactions whose writes all landed.
   So an unfinished transaction never counts, a finished one always does however much of its ring is
   overwritten, and no reuse of a slot changes a decision. This is proved of the engine's own code
-  for rings, slot choice and recovery, on the model of the slots in src/guarantees.stet.
+  for rings, slot choice and recovery, on the model of the slots in src/guarantees.stet. It assumes
+  that this code returns, and doesn't hang or panic.
 - A commit that succeeds has made one write for each page and then one flush, none of which failed,
   and no other file call. An empty one has no flush to make.
 - A commit writes only its pages' next versions. After a disk error, that writer's commits write
   nothing more.
 - A writer is handed out only after it has wiped all the debris that its scan found, and nothing
   else, and has flushed.
-- A reader writes nothing, and refuses a version later than the one that recovery found.
+- Opening a store to read writes nothing, and a read refuses any version later than the committed one.
 - No two slots overlap.
 
 ## What's only tested

@@ -52,7 +52,11 @@ pub fn open_to_read(path: Path) -> Reader {
 pub fn open_to_write(path: Path) -> Writer {
   // No commit can start before the store is settled, and a damaged store is left as it is.
   claim if succeeds {
-    any settle(_, _, settled) returned _ { settled == result.reader.versions }
+    any settle(_, scanned, settled) returned _ {
+      SlotFile.scan returned scanned
+        and recovery.recover(scanned) returned settled
+        and settled == result.reader.versions
+    }
   }
 
   claim before io.File.write_at(_, _, _) { recovery.recover returned _ }
