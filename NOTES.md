@@ -28,4 +28,6 @@
 - Readers share the store, and a writer has it alone. A command waits as long as it takes for its
   turn. `run` holds the store from its first input until its input ends.
 - `create` replaces only an empty file, and may leave one if it fails.
+- A wipe leaves a mark in a written page's slot, so that the page can't later pass for unwritten.
+  `inspect` doesn't list such a slot.
 - `get`, `put` and `run` refuse a damaged store and leave it as it is. `salvage` refuses a sound one.

@@ -1,8 +1,8 @@
 // The proof that the commit protocol is right, for every history of commits, crashes and wipes.
 //
-// It uses the engine's own next_ring, slot_for, is_debris and recover. What it assumes of the disk
-// and of the code that writes to it is all in `can_follow`.
-import ./recovery { Slot, Truth, recover, slot_for, stands_for }
+// It uses the engine's own next_ring, slot_for, is_debris, wiped_slot and recover. What it assumes
+// of the disk and of the code that writes to it is all in `can_follow`.
+import ./recovery { Slot, Truth, recover, slot_for, stands_for, wiped_slot }
 import ./rings { Label, Versions }
 
 part guarantees_proofs
@@ -107,15 +107,19 @@ spec fn can_become(was: Slot, event: Event, page: Int, at: Int) -> Bool {
 
   // Any write may be lost, and a wipe may stop anywhere.
   if now == was { return true }
-  if was.is_debris(committed) and now is not :intact(_) { return true }
+  if was.is_debris(committed) and (now is :blank | :torn or now == wiped_slot(committed)) {
+    return true
+  }
 
   // A wipe doesn't flush its last step, so the slot that had debris may go back to being torn.
-  if was is :blank and now is :torn and at == (committed + 1) % slots.size { return true }
+  if was is :blank | :vacated and now is :torn and at == (committed + 1) % slots.size {
+    return true
+  }
 
   // A write that isn't lost either lands, or destroys what the slot held.
   any label in event.ring {
     label.page == page
       and slot_for(label.version, slots.size) == at
-      and (now == :intact(label) or now is not :intact(_))
+      and (now == :intact(label) or now is :blank | :torn)
   }
 }

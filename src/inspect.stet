@@ -26,7 +26,7 @@ fn scan(path: Path) -> (Layout, List<List<Slot>>) {
   (slots.layout, slots.scan())
 }
 
-// Prints a line for each slot that isn't blank, and then fails if the store is damaged.
+// Prints a line for each slot that isn't empty, and then fails if the store is damaged.
 pub fn print_slots(path: Path) {
   (shape, pages) = scan(path)
   verdicts = recovery.verdicts(pages)
@@ -36,7 +36,7 @@ pub fn print_slots(path: Path) {
       head = recovery.head(slots)
       for at, slot in slots {
         description: Text = match slot {
-          :blank => continue
+          :blank | :vacated => continue
           :torn => "torn"
           :intact(label) => describe_version(label, head == label, verdicts[page])
         }

@@ -6,7 +6,7 @@
 //           contents, zeros up to the slot's size
 //
 // A checksum is the XXH64 of the rest of its header or slot. A slot's seven numbers are its label,
-// and the slot is blank if they're all 0.
+// and the slot is blank if they're all 0. A wipe fills a label with one of the marks below.
 import xxh
 import ./recovery { Slot, slot_for }
 import ./rings { Label, Link }
@@ -15,6 +15,14 @@ pub const header_size = 4096
 pub const label_size = 56
 const sector_size = 512
 const magic = "RINGSTO1"
+
+pub table Mark | byte: u8 {
+  blank        | 0
+  vacated      | 0xfe
+  spoiled      | 0xff
+}
+
+pub fn Mark.bytes(self) -> [u8; label_size] { [@byte; label_size] }
 
 // These limits keep every offset in a file below 2^62.
 pub const max_page_size = 1 << 24
@@ -111,6 +119,7 @@ pub fn Layout.decode_slot(self, page: Size, slot: Size, bytes: [u8]) -> Version?
 }
 
 pub fn Layout.classify(self, page: Size, slot: Size, bytes: [u8]) -> Slot {
-  if bytes.starts_with([u8(0); label_size]) { return :blank }
+  if bytes.starts_with(Mark.blank.bytes()) { return :blank }
+  if bytes.starts_with(Mark.vacated.bytes()) { return :vacated }
   if @decode_slot(page, slot, bytes) is some(version) { :intact(version.label) } else { :torn }
 }

@@ -3,8 +3,12 @@ import ./rings { Label, Verdict, Versions }
 
 part recovery_proofs
 
-// What a slot was found to hold. A torn slot is one that fails its checksum.
-pub type Slot = blank | torn | intact(Label)
+// What a slot was found to hold.
+pub type Slot =
+  | blank    // Nothing.
+  | vacated  // Nothing, but its page had a committed version when the slot was wiped.
+  | torn     // Something that fails its checksum.
+  | intact(Label)
 
 // A committed version is gone, which no crash can cause.
 pub data Damaged {}
@@ -89,19 +93,27 @@ pub fn recover(pages: [List<Slot>]) -> Versions fails Damaged {
 // If the disk spoils a committed version, its ring looks unfinished. But the versions then add up
 // to less than a later transaction counted, which gives the damage away.
 fn is_accounted_for(slots: [Slot], version: Size, total: Size) -> Bool {
-  // Version 1 goes in slot 1. So if slot 0 has been used, the page has had a committed version.
-  if version == 0 { return slots.first() == :blank }
+  if version == 0 { return looks_unwritten(slots) }
   slots.any(slot => slot is :intact(label) and label.version == version and label.total <= total)
 }
+
+// Version 1 goes in slot 1. So if slot 0 has been used, the page has had a committed version.
+fn looks_unwritten(slots: [Slot]) -> Bool { slots.first() == :blank and not slots.has(:vacated) }
 
 // Debris is what an unfinished transaction leaves, and it has to be wiped before the next commit.
 // That commit may use the version number that a broken link names, and so close the ring.
 pub fn Slot.is_debris(self, committed: Size) -> Bool {
   match self {
-    :blank => false
+    :blank | :vacated => false
     :torn => true
     :intact(label) => label.version > committed
   }
+}
+
+// What a wipe leaves in place of debris. The debris may have replaced an old version. If its slot
+// went back to blank, a page that then lost its one other version would look unwritten.
+pub fn wiped_slot(committed: Size) -> Slot {
+  if committed == 0 { :blank } else { :vacated }
 }
 
 // What has really happened to a store, which recovery can't see. `committed` has each page's
@@ -128,7 +140,7 @@ pub spec fn stands_for(pages: [List<Slot>], truth: Truth) -> Bool {
 }
 
 pub spec fn holds_version(slots: [Slot], version: Int) -> Bool {
-  (version == 0 and slots.first() == :blank)
+  (version == 0 and slots.first() == :blank and not slots.has(:vacated))
     or (version > 0
       and slots.size > 0
       and slots[version % slots.size] is :intact(label)

@@ -16,7 +16,7 @@ fn World.wipe(edit self) {
   versions = recover(@pages)
   for page, version in versions.by_page {
     for edit slot in @pages[page] {
-      if slot.is_debris(version) { slot = :blank }
+      if slot.is_debris(version) { slot = wiped_slot(version) }
     }
   }
 }

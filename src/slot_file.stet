@@ -1,6 +1,6 @@
 // A store's file, seen as numbered slots. It knows nothing of transactions.
 import io
-import ./layout { Layout, header_size, label_size }
+import ./layout { Layout, Mark, header_size }
 import ./recovery { Slot, slot_for }
 import ./rings { Label }
 
@@ -105,9 +105,11 @@ pub fn SlotFile.rewrite(self, label: Label) {
 // Makes a slot read as torn. It leaves the contents alone, because a wipe that was itself torn
 // could supply the very bytes that a torn version lacks.
 pub fn SlotFile.spoil(self, place: Place) {
-  @file.write_at(@layout.offset(place.page, place.slot), [u8(0xff); label_size])
+  @file.write_at(@layout.offset(place.page, place.slot), Mark.spoiled.bytes())
 }
 
-pub fn SlotFile.blank(self, place: Place) {
-  @file.write_at(@layout.offset(place.page, place.slot), [u8(0); label_size])
+// Makes a slot read as empty. `committed` is its page's committed version.
+pub fn SlotFile.blank(self, place: Place, committed: Size) {
+  mark: Mark = if recovery.wiped_slot(committed) is :blank { :blank } else { :vacated }
+  @file.write_at(@layout.offset(place.page, place.slot), mark.bytes())
 }

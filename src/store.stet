@@ -86,8 +86,10 @@ fn settle(slots: SlotFile, pages: [List<Slot>], versions: Versions) {
 
   // Debris looks blank only once it's gone from the disk. If it were blanked at once and the flush
   // failed, the next run would see nothing to wipe, and a restart would bring the debris back.
-  claim before SlotFile.blank(_, place) {
-    is_debris_at(pages, versions, place) and io.File.sync returned _
+  claim before SlotFile.blank(_, place, committed) {
+    is_debris_at(pages, versions, place)
+      and committed == versions.by_page[place.page]
+      and io.File.sync returned _
   }
 
   debris = find_debris(pages, versions)
@@ -99,7 +101,7 @@ fn settle(slots: SlotFile, pages: [List<Slot>], versions: Versions) {
   }
 
   slots.file.sync()
-  for place in debris { slots.blank(place) }
+  for place in debris { slots.blank(place, versions.by_page[place.page]) }
 }
 
 // The latest commit's flush may have failed. Its bytes would then still read back, but no later

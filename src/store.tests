@@ -110,3 +110,15 @@ test "a store can be read from a read-only disk, but not after a flush that fail
   Disk.sync_yielding.answer_next(:failed(:other))
   expect open_to_read("db") fails io.Error { reason: :other, .. }
 }
+
+test "losing a page's only version is reported, if a crash and a wipe took the one before it" {
+  _ = new_store()
+  committed = each(1..=4)
+  for _ in 0..=committed { put([0], "a") }
+  flip_byte(0, (committed + 1) % 2)
+  expect open_to_write("db").reader.version(0) == committed
+
+  (at, noise) = (shape.offset(0, committed % 2), each(u8(0), 'x'))
+  Fs.files["db"][at..at + 512].fill(noise)
+  expect open_to_read("db") fails Damaged {}
+}
