@@ -6,7 +6,12 @@
   closed in memory and not on the disk. Sparing that flush would take a mark that says "the last
   commit was flushed", which is a commit record in all but name.
 - **Should damage to the latest transaction be reported?** Without a commit record it can't be told
-  from a crash, so it's rolled back whole. That's the one exception to rules 2 and 5.
+  from a crash, so it's rolled back whole. So is a run of latest transactions that are all damaged.
+- **Should `create` mark every page as unwritten?** Zeros stand for that now, so a page whose slots
+  are all zeroed looks unwritten. With two slots, so does one that a crash tore, if its other slot
+  is zeroed before a writer next opens the store. That's reported only if a later transaction gives
+  it away. A mark would change the file format. These two questions are the only exceptions to rules
+  2 and 5.
 
 ## Rules that must always hold
 1. A transaction that is missing any of its writes stays invisible, through all later commits and

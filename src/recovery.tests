@@ -3,12 +3,15 @@
 type Fate = lost | tears | lands
 
 // `committed` is the model: it counts a transaction only if all of its writes landed.
-data World { pages: List<List<Slot>>, committed: List<Size> }
+// `states` has each value that it has had.
+data World { pages: List<List<Slot>>, committed: List<Size>, states: List<List<Size>> }
 
 fn World.new(page_count: Size, slot_count: Size) -> World {
+  committed = List.filled(page_count, Size(0))
   World {
     pages: List.filled(page_count, List.filled(slot_count, Slot.blank)),
-    committed: List.filled(page_count, Size(0)),
+    committed,
+    states: [committed],
   }
 }
 
@@ -35,6 +38,7 @@ fn World.attempt(edit self, writes: [(Size, Fate)]) {
 
   if writes.all(write => write.1 is :lands) {
     for (page, _) in writes { @committed[page] += 1 }
+    @states.push_unique(@committed)
   }
 }
 
@@ -111,24 +115,90 @@ test "a page whose every slot is torn isn't taken for an unwritten one" {
   expect recover(world.pages) fails Damaged {}
 }
 
+test "zeroing a page's only version looks like a crash in its first write, until a wipe" {
+  var world = World(1, 2)
+  for fate in [Fate.lands, :lands, :tears] { world.attempt([(0, fate)]) }
+  var wiped = copy world
+  wiped.wipe()
+  world.pages[0][0] = :blank
+  wiped.pages[0][0] = :blank
+  expect world.pages == [[:blank, :torn]]  // See the open questions in NOTES.md.
+  expect recover(wiped.pages) fails Damaged {}
+}
+
+// Returns none if the store is reported as damaged.
+fn World.shown(self) -> List<Size>? {
+  recover(@pages).by_page catch Damaged(_) { none }
+}
+
+// Tries each kind of damage on each slot.
+fn World.check_one_loss(self, is_wiped: Bool) {
+  for page, slots in @pages {
+    for at, slot in slots {
+      is_latest = slot is :intact(label) and label.total == @committed.sum()
+      for loss in [Slot.torn, :blank] {
+        // This is the case in the test above, which no recovery could tell from a crash.
+        if not is_wiped and loss is :blank and at == 0 and slots[1..] == [:torn] { continue }
+
+        var damaged = copy self
+        damaged.pages[page][at] = loss
+        shown = damaged.shown() else continue
+        expect shown == if is_latest { @states[@states.size - 2] } else { @committed }
+      }
+    }
+  }
+}
+
+test "after any five transactions on two pages, a lost slot is reported or undoes just the latest" {
+  set_time_limit(120s)
+  attempts = every_attempt().filter(writes => writes.all(write => write.0 < 2))
+  var worlds = Set.of([World(2, each(2, 3))])
+  for _ in 0..5 {
+    for start in worlds.keys() {
+      for writes in attempts {
+        var world = copy start
+        world.attempt(writes)
+        worlds.add(world)
+      }
+    }
+  }
+
+  for world in worlds {
+    world.check_one_loss(is_wiped: false)
+    var wiped = copy world
+    wiped.wipe()
+    wiped.check_one_loss(is_wiped: true)
+  }
+}
+
+// A transaction, whose writes all land unless there's a crash. One with no writes is just a wipe.
+data Attempt { is_written: [Bool; 4], crash: [Fate; 4]? }
+
+fn World.after(history: [Attempt], slot_count: Size) -> World {
+  var world = World(4, slot_count)
+  for attempt in history {
+    fates = attempt.crash else [Fate.lands; 4]
+    pages = [Size(0), 1, 2, 3].filter(page => attempt.is_written[page])
+    world.attempt(pages.map(page => (page, fates[page])))
+  }
+
+  world
+}
+
 type Quarter = Int where 0 <= it < 4
 
 test "damage never shows part of a transaction" (
-  history: List<[Bool; 4]>,
-  damage: List<(Quarter, Bool)>,
+  history: List<Attempt>,
+  has_spare: Bool,
+  damage: List<(Quarter, u8)>,
 ) {
-  var world = World(4, 2)
-  var states: List<List<Size>> = [world.committed]
-  for is_written in history {
-    pages = [Size(0), 1, 2, 3].filter(page => is_written[page])
-    world.attempt(pages.map(page => (page, Fate.lands)))
-    states.push_unique(world.committed)
-  }
+  slot_count = if has_spare { 3 } else { 2 }
+  var world = World.after(history, slot_count)
 
   // Each slot that's lost is either reported, or costs at most the latest transaction that's left.
   for earlier_losses, (page, slot) in damage {
-    world.pages[page][Int(slot)] = :torn
-    versions = recover(world.pages) catch Damaged(_) { continue }
-    expect states.last_items(earlier_losses + 2).has(versions.by_page)
+    world.pages[page][Int(slot) % slot_count] = :torn
+    shown = world.shown() else continue
+    expect world.states.last_items(earlier_losses + 2).has(shown)
   }
 }
