@@ -3,7 +3,8 @@
 import io
 import random
 import system { FakeDisk }
-import ./layout { Layout }
+import ./layout { Layout, PageSize }
+import ./recovery { Damaged }
 import ./slot_file
 import ./store { InDoubt, Reader, Transaction }
 
@@ -14,23 +15,31 @@ const page_count = 4
 type Pages = List<List<u8>>
 
 // What the pages hold for certain, and what they'd hold after a commit that was interrupted.
-data Model { certain: Pages, in_doubt: Pages? = none }
+// `previous` is what they held before they last changed.
+data Model { certain: Pages, previous: Pages, in_doubt: Pages? = none }
+
+fn Model.settle_on(edit self, pages: Pages) {
+  if pages != @certain { @previous = replace(edit @certain, pages) }
+  @in_doubt = none
+}
+
+fn Reader.pages(self) -> Pages { List.filled_by(page_count, page => @read(page)) }
 
 // Once an interrupted commit has been seen to be missing, it mustn't appear. Once it has been seen,
 // it has to stay, if `is_final`.
 fn Model.observe(edit self, reader: Reader, is_final: Bool) {
-  seen = List.filled_by(page_count, page => reader.read(page))
+  seen = reader.pages()
   expect seen == @certain or @in_doubt == seen
-  if is_final or seen == @certain { self = Model { certain: seen } }
+  if is_final or seen == @certain { @settle_on(seen) }
 }
 
 // Contents come from a few patterns, so that one torn write often has the bytes that another lacks.
-fn random_transaction(edit rng: random.Rng) -> Transaction {
+fn random_transaction(edit rng: random.Rng, page_size: Size) -> Transaction {
   var transaction = Map<Size, List<u8>>()
   for _ in 0..=rng.below(4) {
     byte = [u8(0), 0xff, 'a', 'b'][rng.below(4)]
     page = rng.below(page_count)
-    transaction[page] = List.filled([1, 600, 4000][rng.below(3)], byte)
+    transaction[page] = List.filled([1, min(600, page_size), page_size][rng.below(3)], byte)
   }
 
   transaction
@@ -40,21 +49,21 @@ fn run_writer(edit model: Model, edit rng: random.Rng) {
   var writer = store.open_to_write("db") catch io.Error(_) { return }
   model.observe(writer.reader, is_final: true) catch io.Error(_) { return }
   for _ in 0..rng.below(4) {
-    transaction = random_transaction(edit rng)
+    transaction = random_transaction(edit rng, writer.reader.layout().page_size)
     var next = model.certain
     for page, contents in transaction { next[page] = contents }
     model.in_doubt = next
     writer.commit(transaction) catch InDoubt(_) { return }
-    model = Model { certain: next }
+    model.settle_on(next)
   }
 }
 
-test "no history of failures loses a commit or shows part of one" (seed: u64) {
-  set_time_limit(120s)
-  var rng = random.new(seed)
-  slot_file.create("db", Layout { page_count, page_size: 4000, slot_count: 2 + rng.below(2) })
-  var model = Model { certain: List.filled(page_count, List<u8>()) }
-  for _ in 0..60 {
+// Makes a store, and checks what it shows as that many writers run on a failing disk.
+fn run_history(edit rng: random.Rng, page_size: PageSize, writers: Size) -> Model {
+  slot_file.create("db", Layout { page_count, page_size, slot_count: 2 + rng.below(2) })
+  empty = List.filled(page_count, List<u8>())
+  var model = Model { certain: empty, previous: empty }
+  for _ in 0..writers {
     fault = rng.below(3)
     if fault == 1 { Disk.failing_changes = [rng.below(12)] }
     if fault == 2 { Disk.power_loss_after = rng.below(12) }
@@ -69,6 +78,43 @@ test "no history of failures loses a commit or shows part of one" (seed: u64) {
     // Only a writer can make good what a failed flush lost.
     if rng.below(2) == 0 {
       model.observe(store.open_to_read("db"), is_final: not Disk.has_lost_writes())
+    }
+  }
+
+  model
+}
+
+test "no history of failures loses a commit or shows part of one" (seed: u64) {
+  set_time_limit(120s)
+  var rng = random.new(seed)
+  _ = run_history(edit rng, page_size: 4000, writers: 60)
+}
+
+// A failed flush loses whole blocks of 4,096 bytes, which these slots share and straddle.
+test "nor does one on slots that aren't whole blocks" (seed: u64) {
+  set_time_limit(120s)
+  var rng = random.new(seed)
+  page_size = [400, 1400, 5000][rng.below(3)]
+  _ = run_history(edit rng, page_size, writers: 30)
+}
+
+test "after any failures, a damaged sector is reported or undoes just the latest commit" (
+  seed: u64,
+) {
+  set_time_limit(120s)
+  var rng = random.new(seed)
+  writers = rng.below(12)
+  var model = run_history(edit rng, page_size: 900, writers)
+  model.observe(store.open_to_write("db").reader, is_final: true)
+
+  sound = copy Fs.files["db"]
+  for at in layout.header_size..sound.size by 512 {
+    for noise in [u8(0), 0xff, 'x'] {
+      var damaged = copy sound
+      damaged[at..at + 512].fill(noise)
+      Fs.files["damaged"] = damaged
+      reader = store.open_to_read("damaged") catch Damaged(_) { continue }
+      expect [model.certain, model.previous].has(reader.pages())
     }
   }
 }
