@@ -62,12 +62,29 @@ pub proof fn slots_are_apart(
 
 // Returns `size` bytes: a checksum, the numbers, the contents and then zeros.
 fn sealed(numbers: [Size], contents: [u8], size: Size) -> List<u8> {
+  claim result.size == size and has_checksum(result)
+  claim every i, number in numbers { has_number(result, 8 + 8 * i, number) }
+  claim appears_at(result, contents, 8 + 8 * numbers.size)
+
   start = 8 + 8 * numbers.size
   var bytes = List.filled(size, u8(0))
-  for i, number in numbers { bytes.store_le64(8 + 8 * i, u64(number)) }
+  for i, number in numbers {
+    invariant every done in 0..i { has_number(bytes, 8 + 8 * done, numbers[done]) }
+
+    bytes.store_le64(8 + 8 * i, u64(number))
+  }
+
   bytes[start..start + contents.size].copy_from(contents)
   bytes.store_le64(0, xxh.xxh64(bytes[8..]))
   bytes
+}
+
+spec fn has_checksum(bytes: [u8]) -> Bool {
+  bytes.size >= 8 and bytes.le64(0) == xxh.xxh64_spec(bytes[8..], 0)
+}
+
+spec fn has_number(bytes: [u8], at: Int, number: Int) -> Bool {
+  bytes.le64(at) is some(found) and found == number
 }
 
 fn is_sealed(bytes: [u8]) -> Bool { bytes.size >= 8 and bytes.le64(0) == xxh.xxh64(bytes[8..]) }
@@ -88,9 +105,41 @@ pub fn decode_header(header: [u8]) -> Layout? {
   }
 }
 
+pub proof fn a_header_reads_back(shape: Layout) {
+  claim decode_header(shape.encode_header()) == shape
+}
+
+// The bytes are a slot with this label and these contents, as the top of this file describes it.
+pub spec fn spells(bytes: [u8], label: Label, contents: [u8]) -> Bool {
+  has_checksum(bytes)
+    and has_number(bytes, 8, label.page)
+    and has_number(bytes, 16, label.version)
+    and has_number(bytes, 24, label.next.page)
+    and has_number(bytes, 32, label.next.version)
+    and has_number(bytes, 40, label.total)
+    and has_number(bytes, 48, contents.size)
+    and appears_at(bytes, contents, 56)
+}
+
+// The bytes are a whole version, which belongs in this slot of this page.
+pub spec fn Layout.holds(
+  self,
+  page: Int,
+  slot: Int,
+  bytes: [u8],
+  label: Label,
+  contents: [u8],
+) -> Bool {
+  spells(bytes, label, contents)
+    and label.page == page
+    and label.version > 0
+    and label.version % @slot_count == slot
+    and contents.size <= @page_size
+}
+
 pub fn Layout.encode_slot(self, label: Label, contents: [u8]) -> List<u8> {
   require contents.size <= @page_size
-  claim result.size == @slot_size()
+  claim result.size == @slot_size() and spells(result, label, contents)
 
   sealed(
     [label.page, label.version, label.next.page, label.next.version, label.total, contents.size],
@@ -104,6 +153,13 @@ pub data Version { label: Label, contents: [u8] }
 
 // Returns none unless the bytes are a whole version that belongs in this slot of this page.
 pub fn Layout.decode_slot(self, page: Size, slot: Size, bytes: [u8]) -> Version? {
+  claim if result is some(found) { @holds(page, slot, bytes, found.label, found.contents) }
+  claim every label: Label, contents: List<u8> {
+    if @holds(page, slot, bytes, label, contents) {
+      result is some(found) and found.label == label and found.contents == contents
+    }
+  }
+
   if not is_sealed(bytes) { return none }
   label = Label {
     page: try number_at(bytes, 0),
@@ -119,7 +175,27 @@ pub fn Layout.decode_slot(self, page: Size, slot: Size, bytes: [u8]) -> Version?
 }
 
 pub fn Layout.classify(self, page: Size, slot: Size, bytes: [u8]) -> Slot {
+  // A scan takes a slot for intact exactly if a read would accept it.
+  claim if @decode_slot(page, slot, bytes) is some(found) {
+    result == :intact(found.label)
+  } else {
+    result is not :intact(_)
+  }
+
+  claim (result is :blank) == bytes.starts_with(Mark.blank.bytes())
+  claim (result is :vacated) == bytes.starts_with(Mark.vacated.bytes())
+  claim if bytes.starts_with(Mark.spoiled.bytes()) { result is :torn }
+
   if bytes.starts_with(Mark.blank.bytes()) { return :blank }
   if bytes.starts_with(Mark.vacated.bytes()) { return :vacated }
   if @decode_slot(page, slot, bytes) is some(version) { :intact(version.label) } else { :torn }
+}
+
+pub proof fn a_version_reads_back(shape: Layout, label: Label, contents: List<u8>, bytes: [u8]) {
+  require label.version > 0, contents.size <= shape.page_size
+  require shape.encode_slot(label, contents) returns _, shape.encode_slot(label, contents) == bytes
+  claim shape.classify(label.page, label.version % shape.slot_count, bytes) == :intact(label)
+  claim shape.decode_slot(label.page, label.version % shape.slot_count, bytes) is some(found)
+    and found.label == label
+    and found.contents == contents
 }
