@@ -45,6 +45,12 @@ pub fn Layout.offset(self, page: Size, slot: Size) -> Int {
   header_size + (page * @slot_count + slot) * @slot_size()
 }
 
+// One slot's part of a whole file's bytes.
+pub spec fn Layout.slot_bytes(self, file: [u8], page: Int, slot: Int) -> [u8] {
+  if not (0 <= page < @page_count and 0 <= slot < @slot_count) { return [] }
+  file.slice(@offset(page, slot), @offset(page, slot) + @slot_size()) else []
+}
+
 // A write to one slot can't touch the header or any other slot.
 pub proof fn slots_are_apart(
   shape: Layout,

@@ -60,11 +60,22 @@ fn read_header(take file: io.File) -> SlotFile {
 
 // Reads and checks every slot of every page.
 pub fn SlotFile.scan(self) -> List<List<Slot>> {
+  claim never uses files except [files.read]
+  claim if succeeds { result.size == @layout.page_count }
+  claim every bytes: List<u8> {
+    if succeeds and io.holds(@file.name, bytes) { is_scan_of(@layout, bytes, result) }
+  }
+
   slot_size = @layout.slot_size()
   stride = slot_size * @layout.slot_count
   pages_per_read = min(chunk_size.ceil_div(stride), @layout.page_count)
   var pages = List<List<Slot>>(), buffer = List.filled(pages_per_read * stride, u8(0))
   while pages.size < @layout.page_count {
+    invariant pages.size <= @layout.page_count
+    invariant every bytes: List<u8> {
+      if io.holds(@file.name, bytes) { is_scan_of(@layout, bytes, pages) }
+    }
+
     buffer.truncate((@layout.page_count - pages.size) * stride)
     size_read = @file.read_at(@layout.offset(pages.size, 0), edit buffer)
     if size_read < buffer.size { fail BadFile.wrong_size }
@@ -79,12 +90,47 @@ pub fn SlotFile.scan(self) -> List<List<Slot>> {
   pages
 }
 
+// `pages` has what each slot of the file's first pages holds.
+pub spec fn is_scan_of(shape: Layout, file: List<u8>, pages: [List<Slot>]) -> Bool {
+  every page, slots in pages {
+    slots.size == shape.slot_count and every at, slot in slots {
+      slot == shape.classify(page, at, shape.slot_bytes(file, page, at))
+    }
+  }
+}
+
+// The file has this version of this page, whole and in its own slot, with these contents.
+pub spec fn has_version(
+  shape: Layout,
+  file: [u8],
+  page: Size,
+  version: Size,
+  contents: [u8],
+) -> Bool {
+  slot = version % shape.slot_count
+  any label: Label {
+    label.version == version
+      and shape.holds(page, slot, shape.slot_bytes(file, page, slot), label, contents)
+  }
+}
+
 fn SlotFile.read_slot(self, page: Size, slot: Size) -> List<u8> {
+  claim every bytes: List<u8> {
+    if succeeds and io.holds(@file.name, bytes) { result == @layout.slot_bytes(bytes, page, slot) }
+  }
+
   @file.read_exact(@layout.offset(page, slot), @layout.slot_size()) else fail BadFile.wrong_size
 }
 
 // Returns none if the version's slot holds anything else.
 pub fn SlotFile.read_version(self, page: Size, version: Size) -> List<u8>? {
+  claim never uses files except [files.read]
+  claim every bytes: List<u8>, contents: List<u8> {
+    if succeeds and io.holds(@file.name, bytes) {
+      (result == contents) == has_version(@layout, bytes, page, version, contents)
+    }
+  }
+
   slot = slot_for(version, @layout.slot_count)
   bytes = @read_slot(page, slot)
   found = try @layout.decode_slot(page, slot, bytes)

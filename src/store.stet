@@ -7,7 +7,7 @@ import io
 import ./layout { Layout }
 import ./recovery { Damaged, Slot }
 import ./rings { Versions }
-import ./slot_file { Place, SlotFile }
+import ./slot_file { BadFile, Place, SlotFile }
 
 // The new contents of each page that a transaction writes.
 pub type Transaction = Map<Size, List<u8>>
@@ -148,13 +148,45 @@ pub fn Reader.version(self, page: Size) -> Size {
 }
 
 // Returns the page's committed contents.
-pub fn Reader.read(self, page: Size) -> List<u8> { @read_version(page, @version(page)) }
+pub fn Reader.read(self, page: Size) -> List<u8> {
+  claim never uses files except [files.read]
+  claim every file: List<u8> {
+    if succeeds and io.holds(@slots.file.name, file) {
+      @versions.by_page.get(page) is some(version) and @has_version(file, page, version, result)
+    }
+  }
+
+  @read_version(page, @version(page))
+}
+
+spec fn Reader.has_version(self, file: [u8], page: Size, version: Size, contents: [u8]) -> Bool {
+  if version == 0 { return contents.is_empty() }
+  slot_file.has_version(@slots.layout, file, page, version, contents)
+}
 
 // Returns a committed version whose slot hasn't been reused yet. Version 0 is empty.
 pub fn Reader.read_version(self, page: Size, version: Size) -> List<u8> {
   claim if succeeds {
     @versions.by_page.get(page) is some(newest) and version <= newest
   }
+
+  // It returns the version that was asked for.
+  claim never uses files except [files.read]
+  claim every file: List<u8> {
+    if succeeds and io.holds(@slots.file.name, file) { @has_version(file, page, version, result) }
+  }
+
+  // It refuses no committed version that's there, and says so if a page's newest isn't.
+  claim every file: List<u8>, contents: List<u8> {
+    if io.holds(@slots.file.name, file)
+        and @has_version(file, page, version, contents)
+        and @versions.by_page.get(page) is some(newest)
+        and version <= newest {
+      succeeds or fails io.Error or fails BadFile
+    }
+  }
+
+  claim if @versions.by_page.get(page) == version { never fails Refusal }
 
   committed = @version(page)
   if version == 0 { return [] }
