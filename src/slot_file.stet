@@ -137,7 +137,32 @@ pub fn SlotFile.read_version(self, page: Size, version: Size) -> List<u8>? {
   if found.label.version == version { found.contents } else { none }
 }
 
+// Writing these bytes at this offset makes the slot hold `value`, by `a_write_stays_in_its_slot`.
+pub spec fn puts(shape: Layout, at: Int, bytes: List<u8>, place: Place, value: Slot) -> Bool {
+  if place.page >= shape.page_count or place.slot >= shape.slot_count { return false }
+  if at != shape.offset(place.page, place.slot) { return false }
+  match value {
+    :blank => bytes == Mark.blank.bytes()
+    :vacated => bytes == Mark.vacated.bytes()
+    :torn => bytes == Mark.spoiled.bytes()
+    :intact(_) =>
+      bytes.size == shape.slot_size() and shape.classify(place.page, place.slot, bytes) == value
+  }
+}
+
+pub spec fn place_of(shape: Layout, label: Label) -> Place {
+  Place { page: label.page, slot: label.version % shape.slot_count }
+}
+
 pub fn SlotFile.write_version(self, label: Label, contents: [u8]) {
+  proved require label.version > 0
+  claim before io.File.write_at(_, at, bytes) {
+    puts(@layout, at, bytes, place_of(@layout, label), :intact(label))
+      and layout.spells(bytes, label, contents)
+  }
+
+  claim if succeeds { is_one_write() }
+
   slot = slot_for(label.version, @layout.slot_count)
   @file.write_at(@layout.offset(label.page, slot), @layout.encode_slot(label, contents))
 }
@@ -151,11 +176,53 @@ pub fn SlotFile.rewrite(self, label: Label) {
 // Makes a slot read as torn. It leaves the contents alone, because a wipe that was itself torn
 // could supply the very bytes that a torn version lacks.
 pub fn SlotFile.spoil(self, place: Place) {
+  claim before io.File.write_at(_, at, bytes) { puts(@layout, at, bytes, place, :torn) }
+  claim if succeeds { is_one_write() }
+
   @file.write_at(@layout.offset(place.page, place.slot), Mark.spoiled.bytes())
 }
 
 // Makes a slot read as empty. `committed` is its page's committed version.
 pub fn SlotFile.blank(self, place: Place, committed: Size) {
+  claim before io.File.write_at(_, at, bytes) {
+    puts(@layout, at, bytes, place, if committed == 0 { :blank } else { :vacated })
+  }
+
+  claim if succeeds { is_one_write() }
+
   mark: Mark = if recovery.wiped_slot(committed) is :blank { :blank } else { :vacated }
   @file.write_at(@layout.offset(place.page, place.slot), mark.bytes())
+}
+
+spec fn is_one_write() -> Bool {
+  io.File.write_at.calls.size == 1 and io.File.write_at returned _
+}
+
+// `before` and `after` are a whole file's bytes, and any of the write's bytes may have arrived.
+pub proof fn a_write_stays_in_its_slot(
+  shape: Layout,
+  before: List<u8>,
+  after: List<u8>,
+  at: Int,
+  bytes: List<u8>,
+  place: Place,
+  value: Slot,
+) {
+  require puts(shape, at, bytes, place, value)
+  require before.size == shape.file_size(), after.size == before.size
+  require every i, byte in after { byte == before[i] or bytes.get(i - at) == byte }
+
+  // The header and the other slots are left alone.
+  claim after[..header_size] == before[..header_size]
+  claim every other: Place {
+    if other != place {
+      shape.slot_bytes(after, other.page, other.slot)
+        == shape.slot_bytes(before, other.page, other.slot)
+    }
+  }
+
+  // If all of them arrived, the slot holds the value, whatever it held before.
+  claim if appears_at(after, bytes, at) {
+    shape.classify(place.page, place.slot, shape.slot_bytes(after, place.page, place.slot)) == value
+  }
 }
