@@ -79,7 +79,7 @@ spec fn has_landed(label: Label, pages: [List<Slot>]) -> Bool {
 spec fn can_follow(before: [List<Slot>], event: Event) -> Bool {
   event.after.size == before.size
     and event.versions.by_page.size == before.size
-    and is_ring(event)
+    and is_ring(event.versions, event.written, event.ring)
     and (every page, slots in before { event.after[page].size == slots.size })
     and every page, slots in before {
       every at, was in slots { can_become(was, event, page, at) }
@@ -87,13 +87,13 @@ spec fn can_follow(before: [List<Slot>], event: Event) -> Bool {
 }
 
 // The ring is the one that the engine makes for these pages, which are all different.
-spec fn is_ring(event: Event) -> Bool {
-  (every page in event.written { page < event.versions.by_page.size })
-    and (every j in 0..event.written.size {
-      every i in 0..j { event.written[i] != event.written[j] }
+pub spec fn is_ring(versions: Versions, written: List<Size>, ring: List<Label>) -> Bool {
+  (every page in written { page < versions.by_page.size })
+    and (every j in 0..written.size {
+      every i in 0..j { written[i] != written[j] }
     })
-    and event.versions.next_ring(event.written) returns _
-    and event.versions.next_ring(event.written) == event.ring
+    and versions.next_ring(written) returns _
+    and versions.next_ring(written) == ring
 }
 
 // What one event can do to one slot.

@@ -4,10 +4,11 @@
 //     writer.commit(Map.of_pairs([(0, debit), (7, credit)]))
 //     balance = writer.reader.read(7)
 import io
+import ./guarantees { is_ring }
 import ./layout { Layout }
 import ./recovery { Damaged, Slot }
 import ./rings { Versions }
-import ./slot_file { BadFile, Place, SlotFile }
+import ./slot_file { BadFile, Place, SlotFile, place_of, puts }
 
 // The new contents of each page that a transaction writes.
 pub type Transaction = Map<Size, List<u8>>
@@ -225,6 +226,30 @@ pub fn Writer.commit(edit self, transaction: Transaction) fails Refusal | InDoub
       and transaction.get(label.page) == contents
   }
 
+  spec shape = (old @reader).layout()
+
+  // Those are the writes of the model in guarantees.stet. Each puts a label of the transaction's
+  // ring, with its link and its total, in that version's slot.
+  claim before io.File.write_at(_, at, bytes) {
+    any Versions.next_ring(_, _) returned ring {
+      is_ring(old @reader.versions, transaction.keys(), ring) and any label in ring {
+        puts(shape, at, bytes, place_of(shape, label), :intact(label))
+          and layout.spells(bytes, label, transaction[label.page])
+      }
+    }
+  }
+
+  // The ring is closed before the flush.
+  claim before io.File.sync(_) {
+    any Versions.next_ring(_, _) returned ring {
+      is_ring(old @reader.versions, transaction.keys(), ring)
+        and every label in ring { SlotFile.write_version(_, label, _) returned _ }
+    }
+  }
+
+  // It refuses only what it has to.
+  claim (fails Refusal) == (old @is_in_doubt or not fits(shape, transaction))
+
   // Its pages move on by one version, and the others stay.
   claim if succeeds {
     every page, version in @reader.versions.by_page {
@@ -246,7 +271,11 @@ pub fn Writer.commit(edit self, transaction: Transaction) fails Refusal | InDoub
   @is_in_doubt = true
   {
     // allow(slow-guard): checking the page numbers once more costs nothing beside writing them.
-    for label in @reader.versions.next_ring(pages) {
+    ring = @reader.versions.next_ring(pages)
+    prove is_ring(@reader.versions, pages, ring)
+    for at, label in ring {
+      invariant every done in ring[..at] { SlotFile.write_version(_, done, _) returned _ }
+
       @reader.slots.write_version(label, transaction[label.page])
     }
 
@@ -257,4 +286,10 @@ pub fn Writer.commit(edit self, transaction: Transaction) fails Refusal | InDoub
 
   @reader.versions.advance(pages)
   @is_in_doubt = false
+}
+
+spec fn fits(shape: Layout, transaction: Transaction) -> Bool {
+  every page, contents in transaction {
+    page < shape.page_count and contents.size <= shape.page_size
+  }
 }
