@@ -1,7 +1,8 @@
 // The proof that the commit protocol is right, for every history of commits, crashes and wipes.
 //
 // It uses the engine's own next_ring, slot_for, is_debris, wiped_slot and recover. What it assumes
-// of the disk and of the code that writes to it is all in `can_follow`.
+// of the disk and of the code that writes to it is all in `can_follow`. The claims in store.stet
+// hold that code to `is_ring` and `may_settle`.
 import ./recovery { Slot, Truth, recover, slot_for, stands_for, wiped_slot }
 import ./rings { Label, Versions }
 
@@ -107,19 +108,31 @@ spec fn can_become(was: Slot, event: Event, page: Int, at: Int) -> Bool {
 
   // Any write may be lost, and a wipe may stop anywhere.
   if now == was { return true }
-  if was.is_debris(committed) and (now is :blank | :torn or now == wiped_slot(committed)) {
-    return true
-  }
 
   // A wipe doesn't flush its last step, so the slot that had debris may go back to being torn.
   if was is :blank | :vacated and now is :torn and at == (committed + 1) % slots.size {
     return true
   }
 
-  // A write that isn't lost either lands, or destroys what the slot held.
-  any label in event.ring {
-    label.page == page
-      and slot_for(label.version, slots.size) == at
-      and (now == :intact(label) or now is :blank | :torn)
-  }
+  (any value: Slot {
+    may_settle(was, committed, event.versions.total, value) and can_leave(was, value, now)
+  })
+    or any label in event.ring {
+      label.page == page
+        and slot_for(label.version, slots.size) == at
+        and can_leave(was, :intact(label), now)
+    }
+}
+
+// What a writer that's opening the store may put in a slot. It wipes debris, and writes the latest
+// commit over itself.
+pub spec fn may_settle(was: Slot, committed: Size, total: Size, value: Slot) -> Bool {
+  (was.is_debris(committed) and (value is :torn or value == wiped_slot(committed)))
+    or (was is :intact(label) and label.total == total and value == was)
+}
+
+// A write that isn't lost either lands, or destroys what the slot held. But a power cut leaves each
+// sector old or new, so it can't destroy a version that's being written over itself.
+spec fn can_leave(was: Slot, value: Slot, now: Slot) -> Bool {
+  now == value or (value != was and now is :blank | :torn)
 }

@@ -71,6 +71,8 @@ fn committed_version(slots: [Slot], verdict: Verdict) -> Size {
 
 // Works out each page's committed version from its slots.
 pub fn recover(pages: [List<Slot>]) -> Versions fails Damaged {
+  claim if succeeds { result.by_page.size == pages.size }
+
   // Recovery finds just what was committed, and never takes a crash for damage.
   claim every truth: Truth {
     if stands_for(pages, truth) { succeeds and result.by_page == truth.committed }

@@ -168,9 +168,22 @@ pub fn SlotFile.write_version(self, label: Label, contents: [u8]) {
 }
 
 // Writes a version over itself, so that the next flush saves it.
-pub fn SlotFile.rewrite(self, label: Label) {
-  contents = @read_version(label.page, label.version) else fail @file.error(:changed)
-  @write_version(label, contents)
+pub fn SlotFile.rewrite(self, place: Place, label: Label) {
+  // It writes the very bytes that it read there, so no tear can spoil the version.
+  claim before io.File.write_at(_, at, bytes) {
+    puts(@layout, at, bytes, place, :intact(label))
+      and last io.File.read_exact(_, at, _) returned some(found)
+      and found == bytes
+  }
+
+  claim if succeeds { is_one_write() }
+
+  bytes = @read_slot(place.page, place.slot)
+  if @layout.classify(place.page, place.slot, bytes) != :intact(label) {
+    fail @file.error(:changed)
+  }
+
+  @file.write_at(@layout.offset(place.page, place.slot), bytes)
 }
 
 // Makes a slot read as torn. It leaves the contents alone, because a wipe that was itself torn

@@ -46,6 +46,19 @@ test "a page's versions take its slots in turn" {
   expect slots.read_version(1, 2) == "v2".bytes and slots.read_version(1, 3) == "v3".bytes
 }
 
+test "a version is written over itself only while it's still there" {
+  create("db", small)
+  slots = open_to_write("db")
+  slots.write_version(alone(1, 3), "v3")
+  before = copy Fs.files["db"]
+  slots.rewrite(Place { page: 1, slot: 1 }, alone(1, 3))
+  expect Fs.files["db"] == before
+
+  // What a failed flush left in memory may be dropped at any time.
+  other = each(alone(1, 1), Label { ..alone(1, 3), total: 9 })
+  expect slots.rewrite(Place { page: 1, slot: 1 }, other) fails io.Error { reason: :changed, .. }
+}
+
 test "a file that takes several reads is scanned to its end" {
   create("db", Layout { page_count: 5, page_size: 300_000, slot_count: 2 })
   slots = open_to_write("db")

@@ -4,7 +4,7 @@
 //     writer.commit(Map.of_pairs([(0, debit), (7, credit)]))
 //     balance = writer.reader.read(7)
 import io
-import ./guarantees { is_ring }
+import ./guarantees { is_ring, may_settle }
 import ./layout { Layout }
 import ./recovery { Damaged, Slot }
 import ./rings { Versions }
@@ -74,7 +74,27 @@ pub fn open_to_write(path: Path) -> Writer {
 
 // Puts recovery's decisions on the disk, so that later commits can build on them.
 fn settle(slots: SlotFile, pages: [List<Slot>], versions: Versions) {
-  claim if succeeds { io.File.sync returned _ }
+  proved require versions.by_page.size == pages.size
+  claim if succeeds { io.File.sync.calls.size == 1 and io.File.sync returned _ }
+
+  // Every write is one that the model in guarantees.stet allows.
+  claim never uses files except [SlotFile.rewrite, SlotFile.spoil, SlotFile.blank, io.File.sync]
+  claim before io.File.write_at(_, at, bytes) {
+    any place: Place, value: Slot {
+      puts(slots.layout, at, bytes, place, value) and is_settling(pages, versions, place, value)
+    }
+  }
+
+  // All of the latest commit is written again before the flush, and no other version is.
+  claim before io.File.sync(_) {
+    every place: Place {
+      if is_latest_at(pages, versions, place) { SlotFile.rewrite(_, place, _) returned _ }
+    }
+  }
+
+  claim before SlotFile.rewrite(_, place, _) {
+    is_latest_at(pages, versions, place) and io.File.sync never called
+  }
 
   // All the debris is wiped, and nothing else is.
   claim before io.File.sync(_) {
@@ -108,9 +128,23 @@ fn settle(slots: SlotFile, pages: [List<Slot>], versions: Versions) {
 // The latest commit's flush may have failed. Its bytes would then still read back, but no later
 // flush would save them.
 fn rewrite_latest_commit(slots: SlotFile, pages: [List<Slot>], versions: Versions) {
-  for found in pages {
-    for slot in found {
-      if slot is :intact(label) and label.total == versions.total { slots.rewrite(label) }
+  claim if succeeds {
+    every place: Place {
+      if is_latest_at(pages, versions, place) { SlotFile.rewrite(_, place, _) returned _ }
+    }
+  }
+
+  for page, found in pages {
+    for slot in 0..found.size {
+      invariant every place: Place {
+        if is_before(place, page, slot) and is_latest_at(pages, versions, place) {
+          SlotFile.rewrite(_, place, _) returned _
+        }
+      }
+
+      if found[slot] is :intact(label) and label.total == versions.total {
+        slots.rewrite(Place { page, slot }, label)
+      }
     }
   }
 }
@@ -122,9 +156,7 @@ fn find_debris(pages: [List<Slot>], versions: Versions) -> List<Place> {
   for page, found in pages {
     for slot in 0..found.size {
       invariant every place: Place {
-        debris.has(place)
-          == ((place.page < page or (place.page == page and place.slot < slot))
-            and is_debris_at(pages, versions, place))
+        debris.has(place) == (is_before(place, page, slot) and is_debris_at(pages, versions, place))
       }
 
       if found[slot].is_debris(versions.by_page[page]) { debris.push(Place { page, slot }) }
@@ -134,11 +166,28 @@ fn find_debris(pages: [List<Slot>], versions: Versions) -> List<Place> {
   debris
 }
 
+spec fn is_before(place: Place, page: Int, slot: Int) -> Bool {
+  place.page < page or (place.page == page and place.slot < slot)
+}
+
+spec fn slot_at(pages: [List<Slot>], place: Place) -> Slot? {
+  (try pages.get(place.page)).get(place.slot)
+}
+
 spec fn is_debris_at(pages: [List<Slot>], versions: Versions, place: Place) -> Bool {
   versions.by_page.get(place.page) is some(committed)
-    and pages.get(place.page) is some(found)
-    and found.get(place.slot) is some(slot)
+    and slot_at(pages, place) is some(slot)
     and slot.is_debris(committed)
+}
+
+spec fn is_latest_at(pages: [List<Slot>], versions: Versions, place: Place) -> Bool {
+  slot_at(pages, place) is some(:intact(label)) and label.total == versions.total
+}
+
+spec fn is_settling(pages: [List<Slot>], versions: Versions, place: Place, value: Slot) -> Bool {
+  versions.by_page.get(place.page) is some(committed)
+    and slot_at(pages, place) is some(was)
+    and may_settle(was, committed, versions.total, value)
 }
 
 pub fn Reader.layout(self) -> Layout { @slots.layout }
