@@ -48,6 +48,26 @@ pub fn verdicts(pages: [List<Slot>]) -> List<Verdict> {
     }
   }
 
+  // Whatever else is lost, a head that wasn't committed is judged unfinished.
+  claim every truth: Truth {
+    if has_true_labels(pages, truth) {
+      every page in 0..pages.size {
+        if head_version(pages[page]) > truth.committed[page] { result[page] is :unfinished }
+      }
+    }
+  }
+
+  // And one whose ring is all there isn't.
+  claim every ring: List<Label> {
+    if is_all_there(pages, ring) {
+      every label in ring {
+        if head_version(pages[label.page]) == label.version {
+          result[label.page] is not :unfinished
+        }
+      }
+    }
+  }
+
   heads = pages.map(slots => head(slots))
   found = rings.judge(heads)
   prove every truth: Truth {
@@ -58,6 +78,26 @@ pub fn verdicts(pages: [List<Slot>]) -> List<Verdict> {
     }
   } by {
     verdicts_are_true(heads, found, truth)
+  }
+
+  prove every truth: Truth {
+    if has_true_labels(pages, truth) {
+      every page in 0..pages.size {
+        if head_version(pages[page]) > truth.committed[page] { found[page] is :unfinished }
+      }
+    }
+  } by {
+    gaps_are_found(heads, found, truth)
+  }
+
+  prove every ring: List<Label> {
+    if is_all_there(pages, ring) {
+      every label in ring {
+        if head_version(pages[label.page]) == label.version { found[label.page] is not :unfinished }
+      }
+    }
+  } by {
+    whole_ring_is_found(heads, found, ring)
   }
 
   found
@@ -76,6 +116,29 @@ pub fn recover(pages: [List<Slot>]) -> Versions fails Damaged {
   // Recovery finds just what was committed, and never takes a crash for damage.
   claim every truth: Truth {
     if stands_for(pages, truth) { succeeds and result.by_page == truth.committed }
+  }
+
+  // Whatever has been lost, it shows no version that wasn't committed.
+  claim every truth: Truth {
+    if succeeds and has_true_labels(pages, truth) {
+      every page, version in result.by_page { version <= truth.committed[page] }
+    }
+  }
+
+  // It never goes back past a ring that's all there.
+  claim every ring: List<Label> {
+    if succeeds and is_all_there(pages, ring) {
+      every label in ring { label.version <= result.by_page[label.page] }
+    }
+  }
+
+  // Each version that it shows is there, and counted no more versions than it shows.
+  claim if succeeds {
+    every page, version in result.by_page {
+      version == 0 or any slot in pages[page] {
+        slot is :intact(label) and label.version == version and label.total <= result.total
+      }
+    }
   }
 
   found = verdicts(pages)
@@ -126,12 +189,18 @@ pub spec data Truth { committed: List<Int>, links_to_gap: List<Int> }
 // The slots are ones that the engine could have left, if this is the truth. guarantees.stet proves
 // that it holds of a new store, and after every commit, crash and wipe.
 pub spec fn stands_for(pages: [List<Slot>], truth: Truth) -> Bool {
+  has_true_labels(pages, truth)
+    and truth.committed.sum() <= 1 << 56
+    and every page, slots in pages {
+      slots.size >= 2 and holds_version(slots, truth.committed[page])
+    }
+}
+
+// This much is still so after damage.
+pub spec fn has_true_labels(pages: [List<Slot>], truth: Truth) -> Bool {
   truth.committed.size == pages.size
     and truth.links_to_gap.size == pages.size
-    and truth.committed.sum() <= 1 << 56
-    and (every page, slots in pages {
-      slots.size >= 2 and holds_version(slots, truth.committed[page])
-    })
+    and (every version in truth.committed { version >= 0 })
     and every page, slots in pages {
       every slot in slots {
         if slot is :intact(label) {
@@ -161,4 +230,23 @@ pub spec fn leads_to_gap(page: Int, label: Label, truth: Truth) -> Bool {
   from_here = truth.links_to_gap.get(page) else return false
   from_next = truth.links_to_gap.get(label.next.page) else return false
   label.version == own + 1 and label.next.version == next + 1 and 0 <= from_next < from_here
+}
+
+// Each of these labels is its page's only one for that version, and links to another of them.
+pub spec fn is_all_there(pages: [List<Slot>], ring: [Label]) -> Bool {
+  every label in ring {
+    label.page < pages.size
+      and label.version > 0
+      and pages[label.page].has(:intact(label))
+      and (every slot in pages[label.page] {
+        if slot is :intact(other) and other.version == label.version { other == label }
+      })
+      and is_linked_within(label, ring)
+  }
+}
+
+pub spec fn is_linked_within(label: Label, ring: [Label]) -> Bool {
+  any next in ring {
+    next.page == label.next.page and next.version == label.next.version
+  }
 }

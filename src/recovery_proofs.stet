@@ -10,13 +10,18 @@ spec fn is_true_head(page: Int, found: Label?, truth: Truth) -> Bool {
     or leads_to_gap(page, label, truth)
 }
 
+spec fn has_true_label(page: Int, found: Label?, truth: Truth) -> Bool {
+  label = found else return true
+  is_committed(page, label, truth) or leads_to_gap(page, label, truth)
+}
+
 // The verdict at the gap passes back along the links.
 proof fn gap_is_found(heads: [Label?], found: [Verdict], truth: Truth, page: Size) {
   require found.size == heads.size <= Size.max_items(),
     truth.committed.size == heads.size,
     truth.links_to_gap.size == heads.size
   require every each in 0..heads.size {
-    is_true_head(each, heads[each], truth) and rings.follows_link(heads, found, each)
+    has_true_label(each, heads[each], truth) and rings.follows_link(heads, found, each)
   }
 
   require page < heads.size, heads[page] is some(label) and leads_to_gap(page, label, truth)
@@ -30,6 +35,19 @@ proof fn gap_is_found(heads: [Label?], found: [Verdict], truth: Truth, page: Siz
   }
 }
 
+proof fn gaps_are_found(heads: [Label?], found: [Verdict], truth: Truth) {
+  require truth.committed.size == heads.size, truth.links_to_gap.size == heads.size
+  require every page in 0..heads.size { has_true_label(page, heads[page], truth) }
+  require rings.judge(heads) returns _, rings.judge(heads) == found
+  claim every page in 0..heads.size {
+    if heads[page] is some(label) and label.version > truth.committed[page] {
+      found[page] is :unfinished
+    }
+  } by {
+    gap_is_found(heads, found, truth, page)
+  }
+}
+
 proof fn verdicts_are_true(heads: [Label?], found: [Verdict], truth: Truth) {
   require truth.committed.size == heads.size, truth.links_to_gap.size == heads.size
   require every page in 0..heads.size { is_true_head(page, heads[page], truth) }
@@ -38,11 +56,7 @@ proof fn verdicts_are_true(heads: [Label?], found: [Verdict], truth: Truth) {
     (found[page] is :unfinished) == ((heads[page]?.version else 0) > truth.committed[page])
   }
 
-  prove every page in 0..heads.size {
-    if (heads[page]?.version else 0) > truth.committed[page] { found[page] is :unfinished }
-  } by {
-    gap_is_found(heads, found, truth, page)
-  }
+  gaps_are_found(heads, found, truth)
 
   // The committed heads link only to one another, or to versions that have been superseded.
   committed = SpecSet.of(
@@ -53,4 +67,27 @@ proof fn verdicts_are_true(heads: [Label?], found: [Verdict], truth: Truth) {
   }
 
   prove rings.has_no_gap(heads, committed)
+}
+
+proof fn whole_ring_is_found(heads: [Label?], found: [Verdict], ring: [Label]) {
+  require rings.judge(heads) returns _, rings.judge(heads) == found
+  require every label in ring {
+    label.page < heads.size
+      and heads[label.page] is some(newest)
+      and (newest == label or newest.version > label.version)
+      and is_linked_within(label, ring)
+  }
+
+  claim every label in ring {
+    if heads[label.page] == label { found[label.page] is not :unfinished }
+  }
+
+  // The ring's heads link only to one another, or to versions that have been superseded.
+  group = SpecSet.of(range_list(0, heads.size).filter(page => is_head_in(heads, page, ring)))
+  prove every page in 0..heads.size { group.has(page) == is_head_in(heads, page, ring) }
+  prove rings.has_no_gap(heads, group)
+}
+
+spec fn is_head_in(heads: [Label?], page: Int, ring: [Label]) -> Bool {
+  0 <= page < heads.size and heads[page] is some(label) and ring.has(label)
 }
