@@ -6,7 +6,7 @@
 import ./recovery { Slot, Truth, recover, slot_for, stands_for, wiped_slot }
 import ./rings { Label, Versions }
 
-part guarantees_proofs
+part guarantees_proofs, damage_proofs
 
 // An attempt to commit the pages in `written`, or a wipe if there are none. `versions` are those
 // that the engine starts from, and `after` is what the slots hold once it's over, however it ended.
@@ -27,13 +27,72 @@ pub proof fn recovery_finds_what_finished(start: [List<Slot>], history: [Event])
   history_is_true(start, history)
 }
 
-// The claims above aren't empty: a crash that tears one of two writes is such a history.
+// After any history and then any damage, recovery either fails, or shows the store just as it was
+// at some point in that history. So it never shows part of a transaction, or an unfinished one.
+// And it never goes back past a finished transaction whose writes are all still there.
+pub proof fn damage_never_shows_part_of_a_transaction(
+  start: [List<Slot>],
+  history: [Event],
+  damaged: List<List<Slot>>,
+  shown: Versions,
+) {
+  require is_new(start), is_history(start, history), is_damage(start, history, damaged)
+  require recover(damaged) returns _, recover(damaged) == shown
+  claim is_rollback(shown.by_page, start.size, history, damaged)
+
+  damage_is_a_rollback(start, history, damaged, shown)
+}
+
+// The claims above aren't empty: a crash that tears one of two writes is such a history, and
+// it can be damaged.
 pub proof fn a_torn_commit_is_a_history(versions: Versions, event: Event) {
   require versions.by_page == [0, 0], event.versions == versions, event.written == [0, 1]
   require versions.next_ring(event.written) returns _,
     event.ring == versions.next_ring(event.written)
   require event.after == [[:blank, :intact(event.ring[0])], [:blank, :torn]]
   claim is_history([[:blank, :blank], [:blank, :blank]], [event]) and not has_finished(event)
+  claim is_damage([[:blank, :blank], [:blank, :blank]], [event], [[:torn, :torn], [:blank, :blank]])
+}
+
+// Any slot may have lost what it held, or have gone back to a committed version that it once held.
+spec fn is_damage(start: [List<Slot>], history: [Event], damaged: [List<Slot>]) -> Bool {
+  sound = slots_after(start, history)
+  damaged.size == sound.size and every page, slots in damaged {
+    slots.size == sound[page].size and every at, slot in slots {
+      if slot is :intact(label) and slot != sound[page][at] {
+        is_in_place(label, page, at, slots.size) and was_committed(history, label)
+      }
+    }
+  }
+}
+
+spec fn is_in_place(label: Label, page: Int, at: Int, slot_count: Int) -> Bool {
+  label.page == page and slot_count > 0 and label.version % slot_count == at
+}
+
+spec fn was_committed(history: [Event], label: Label) -> Bool {
+  event = history.last() else return false
+  (has_finished(event) and event.ring.has(label))
+    or was_committed(history[..history.size - 1], label)
+}
+
+// The versions are those after the first `count` events, and no later commit is still all there.
+spec fn is_rollback(
+  by_page: [Size],
+  page_count: Int,
+  history: [Event],
+  pages: [List<Slot>],
+) -> Bool {
+  any count in 0..=history.size {
+    is_tally(by_page, page_count, history[..count])
+      and every later in count..history.size { not has_survived(history[later], pages) }
+  }
+}
+
+spec fn has_survived(event: Event, pages: [List<Slot>]) -> Bool {
+  event.ring.size > 0
+    and has_finished(event)
+    and every label in event.ring { has_landed(label, pages) }
 }
 
 spec fn is_new(pages: [List<Slot>]) -> Bool {

@@ -1,0 +1,185 @@
+// The proof that damage can only roll a store back to a state that it has been in.
+//
+// Take the last transaction that any version that's shown belongs to. No page shows a later version
+// than it had after that one. But their sum is at least that transaction's total, so each page
+// shows just that version.
+part of guarantees
+
+// Each version is in its own slot, and came from a finished transaction unless it's debris.
+spec fn has_known_labels(pages: [List<Slot>], history: [Event]) -> Bool {
+  every page, slots in pages {
+    every at, slot in slots {
+      if slot is :intact(label) {
+        is_in_place(label, page, at, slots.size)
+          and (label.version > commit_count(history, page) or was_committed(history, label))
+      }
+    }
+  }
+}
+
+proof fn labels_are_known(start: [List<Slot>], history: [Event]) {
+  require is_new(start), is_history(start, history)
+  claim has_known_labels(slots_after(start, history), history)
+
+  if history.last() is some(event) {
+    earlier = history[..history.size - 1]
+    labels_are_known(start, earlier)
+    history_is_true(start, earlier)
+    labels_stay_known(slots_after(start, earlier), history)
+  }
+}
+
+proof fn labels_stay_known(before: [List<Slot>], history: [Event]) {
+  require history.size > 0
+
+  spec event = history[history.size - 1]
+  spec earlier = history[..history.size - 1]
+
+  require has_known_labels(before, earlier), can_follow(before, event)
+  require is_tally(event.versions.by_page, before.size, earlier)
+
+  claim has_known_labels(event.after, history)
+
+  prove every page in 0..before.size {
+    commit_count(history, page)
+      == commit_count(earlier, page)
+        + if has_finished(event) and writes(event, page) { 1 } else { 0 }
+  }
+}
+
+proof fn committed_label_is_true(start: [List<Slot>], history: [Event], label: Label) {
+  require is_new(start), is_history(start, history), was_committed(history, label)
+  claim recovery.is_committed(label.page, label, truth_after(start, history))
+
+  if history.last() is some(event) {
+    earlier = history[..history.size - 1]
+    history_is_true(start, earlier)
+    if was_committed(earlier, label) { committed_label_is_true(start, earlier, label) }
+  }
+}
+
+// Each page shows a committed version, whose transaction's total is no more than their sum.
+spec fn is_vouched_for(by_page: [Size], history: [Event]) -> Bool {
+  every page, version in by_page { version == 0 or has_voucher(by_page, history, page) }
+}
+
+spec fn has_voucher(by_page: [Size], history: [Event], page: Int) -> Bool {
+  any label: Label {
+    was_committed(history, label)
+      and label.page == page
+      and by_page.get(page) == label.version
+      and label.total <= by_page.sum()
+  }
+}
+
+spec fn shows_survivors(by_page: [Size], history: [Event], pages: [List<Slot>]) -> Bool {
+  every event in history {
+    if has_survived(event, pages) {
+      every label in event.ring {
+        by_page.get(label.page) is some(shown) and label.version <= shown
+      }
+    }
+  }
+}
+
+proof fn equal_by_sum(low: [Int], high: [Int]) {
+  require low.size == high.size, every i in 0..low.size { low[i] <= high[i] }
+  claim low.sum() <= high.sum()
+  claim if low.sum() >= high.sum() {
+    every i in 0..low.size { low[i] == high[i] }
+  }
+
+  if low.size > 0 { equal_by_sum(low[..low.size - 1], high[..low.size - 1]) }
+}
+
+proof fn vouched_is_a_rollback(
+  start: [List<Slot>],
+  history: [Event],
+  by_page: [Size],
+  pages: [List<Slot>],
+) {
+  require is_new(start), is_history(start, history), by_page.size == start.size
+  require is_vouched_for(by_page, history), shows_survivors(by_page, history, pages)
+  claim is_rollback(by_page, start.size, history, pages)
+
+  prove history[..history.size] == history
+
+  event = history.last() else return
+  earlier = history[..history.size - 1]
+  history_is_true(start, history)
+  history_is_true(start, earlier)
+  now = truth_after(start, history).committed
+  prove every label: Label {
+    if was_committed(history, label) { label.page < now.size and label.version <= now[label.page] }
+  } by {
+    committed_label_is_true(start, history, label)
+  }
+
+  prove every page in 0..now.size { by_page[page] <= now[page] }
+  if has_finished(event) and any label in event.ring { by_page[label.page] >= label.version } {
+    prove every label: Label {
+      if was_committed(earlier, label) {
+        label.page < now.size and label.version <= event.versions.by_page[label.page]
+      }
+    } by {
+      committed_label_is_true(start, earlier, label)
+    }
+
+    prove now.sum() == event.ring[0].total
+    prove event.ring[0].total <= by_page.sum()
+    equal_by_sum(by_page, now)
+    prove is_tally(by_page, start.size, history[..history.size])
+  } else {
+    prove not has_survived(event, pages)
+    prove is_vouched_for(by_page, earlier)
+    vouched_is_a_rollback(start, earlier, by_page, pages)
+    prove every count in 0..history.size { earlier[..count] == history[..count] }
+  }
+}
+
+proof fn rings_are_linked(start: [List<Slot>], history: [Event]) {
+  require is_history(start, history)
+  claim every event in history {
+    every label in event.ring {
+      label.version > 0 and recovery.is_linked_within(label, event.ring)
+    }
+  }
+
+  if history.last() is some(event) {
+    rings_are_linked(start, history[..history.size - 1])
+    prove every i, label in event.ring { recovery.is_linked_within(label, event.ring) } by {
+      prove event.ring[if i + 1 < event.ring.size { i + 1 } else { 0 }].page == label.next.page
+    }
+  }
+}
+
+proof fn damage_is_a_rollback(
+  start: [List<Slot>],
+  history: [Event],
+  damaged: List<List<Slot>>,
+  shown: Versions,
+) {
+  require is_new(start), is_history(start, history), is_damage(start, history, damaged)
+  require recover(damaged) returns _, recover(damaged) == shown
+  claim is_rollback(shown.by_page, start.size, history, damaged)
+
+  history_is_true(start, history)
+  labels_are_known(start, history)
+  rings_are_linked(start, history)
+  truth = truth_after(start, history)
+  prove every label: Label {
+    if was_committed(history, label) { recovery.is_committed(label.page, label, truth) }
+  } by {
+    committed_label_is_true(start, history, label)
+  }
+
+  prove recovery.has_true_labels(damaged, truth)
+  prove has_known_labels(damaged, history)
+  prove is_vouched_for(shown.by_page, history)
+  prove every event in history {
+    if has_survived(event, damaged) { recovery.is_all_there(damaged, event.ring) }
+  }
+
+  prove shows_survivors(shown.by_page, history, damaged)
+  vouched_is_a_rollback(start, history, shown.by_page, damaged)
+}
