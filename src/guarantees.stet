@@ -27,6 +27,19 @@ pub proof fn recovery_finds_what_finished(start: [List<Slot>], history: [Event])
   history_is_true(start, history)
 }
 
+// The versions that a writer saves again, which are those with the store's total, include all of
+// the latest transaction that finished.
+pub proof fn the_latest_commit_has_the_total(start: [List<Slot>], history: [Event], latest: Size) {
+  require is_new(start), is_history(start, history), is_latest_commit(history, latest)
+  claim every label in history[latest].ring {
+    has_landed(label, history[history.size - 1].after)
+      and label.total == recover(history[history.size - 1].after).total
+  }
+
+  history_is_true(start, history)
+  latest_commit_is_kept(start, history, latest)
+}
+
 // After any history and then any damage, recovery either fails, or shows the store just as it was
 // at some point in that history. So it never shows part of a transaction, or an unfinished one.
 // And it never goes back past a finished transaction whose writes are all still there.
@@ -52,6 +65,14 @@ pub proof fn a_torn_commit_is_a_history(versions: Versions, event: Event) {
   require event.after == [[:blank, :intact(event.ring[0])], [:blank, :torn]]
   claim is_history([[:blank, :blank], [:blank, :blank]], [event]) and not has_finished(event)
   claim is_damage([[:blank, :blank], [:blank, :blank]], [event], [[:torn, :torn], [:blank, :blank]])
+}
+
+spec fn is_latest_commit(history: [Event], latest: Int) -> Bool {
+  0 <= latest < history.size
+    and has_finished(history[latest])
+    and every later in latest + 1..history.size {
+      history[later].ring.is_empty() or not has_finished(history[later])
+    }
 }
 
 // Any slot may have lost what it held, or have gone back to a committed version that it once held.

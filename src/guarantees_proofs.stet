@@ -116,3 +116,34 @@ proof fn history_is_true(start: [List<Slot>], history: [Event]) {
     }
   }
 }
+
+proof fn latest_commit_is_kept(start: [List<Slot>], history: [Event], latest: Int) {
+  require is_new(start), is_history(start, history), is_latest_commit(history, latest)
+  claim every label in history[latest].ring {
+    is_current(label, slots_after(start, history), truth_after(start, history))
+  }
+
+  event = history[history.size - 1]
+  earlier = history[..history.size - 1]
+  history_is_true(start, earlier)
+  before = slots_after(start, earlier)
+  truth = truth_after(start, earlier)
+  if latest < earlier.size {
+    latest_commit_is_kept(start, earlier, latest)
+    prove truth_after(start, history).committed == truth.committed
+  } else {
+    prove every i, label in event.ring {
+      is_current(label, event.after, next_truth(truth, event))
+    } by {
+      landed_in_its_slot(before, truth, event, i)
+    }
+  }
+}
+
+spec fn is_current(label: Label, pages: [List<Slot>], truth: Truth) -> Bool {
+  slots = pages.get(label.page) else return false
+  slots.size > 0
+    and slots[label.version % slots.size] == :intact(label)
+    and truth.committed.get(label.page) == label.version
+    and label.total == truth.committed.sum()
+}
