@@ -111,6 +111,8 @@ fn committed_version(slots: [Slot], verdict: Verdict) -> Size {
 
 // Works out each page's committed version from its slots.
 pub fn recover(pages: [List<Slot>]) -> Versions fails Damaged {
+  claim never panics
+  claim terminates
   claim if succeeds { result.by_page.size == pages.size }
 
   // Recovery finds just what was committed, and never takes a crash for damage.

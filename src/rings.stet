@@ -154,6 +154,7 @@ fn walk_from(heads: [Label?], start: Size, edit is_seen: [Bool]) -> (List<Size>,
     // What has been walked so far is a walk that ends at `next`.
     invariant is_walk(heads, walk, next, old is_seen, is_seen)
     invariant is_seen[start] or next == :on_to(start)
+    decreases is_seen.count(seen => not seen)
 
     is_seen[page] = true
     walk.push(page)
