@@ -7,7 +7,19 @@ import ./layout { Layout, PageCount, PageSize, SlotCount }
 import ./recovery { Damaged }
 import ./session { BadLine, Unacknowledged }
 import ./slot_file { BadFile }
-import ./store { InDoubt, Refusal, Transaction }
+import ./store { InDoubt, Refusal, Transaction, Writer }
+
+// Only these change a file, and nothing gives up a lock early.
+claim never uses files except [
+  files.read,
+  io.File.lock,
+  io.File.sync,
+  slot_file.create,
+  store.open_to_write,
+  Writer.commit,
+]
+
+claim never uses io.File.unlock
 
 // Keeps pages in a file, and commits changes to them with one flush and no journal.
 type Command =
@@ -51,6 +63,10 @@ fn add_write(edit transaction: Transaction, page: Size, take contents: List<u8>)
 }
 
 fn put(path: Path, options: Put) {
+  // It succeeds only by committing, and all of its writes go in one transaction.
+  claim if succeeds { Writer.commit returned _ }
+  claim Writer.commit.calls.size <= 1
+
   // The files are read before the store is locked, since one may be a pipe from `get`.
   var transaction: Transaction = Map()
   for (page, text) in options.texts {

@@ -36,6 +36,12 @@ fn parse(line: [u8]) -> Request? {
 fn parse_page(digits: [u8]) -> Size? { Size.of(try digits.to_u64()) }
 
 fn answer(request: Request, edit writer: Writer, edit pending: Transaction) {
+  // Nothing is committed until that's asked for, or reported until it's durable.
+  claim before Writer.commit(_, transaction) { request is :commit and transaction == old pending }
+  claim before io.write_stdout(_) {
+    if request is :commit { Writer.commit returned _ }
+  }
+
   match request {
     :put(page, contents) => {
       writer.check_write(page, contents)

@@ -39,6 +39,9 @@ pub fn create(path: Path, shape: Layout) {
 
 // Waits for any writer, and keeps writers out until the result is dropped.
 pub fn open_to_read(path: Path) -> SlotFile {
+  claim before read_header(file) { io.File.lock(file, _, _) returned _ }
+  claim if succeeds { io.File.lock(result.file, _, _) returned _ }
+
   file = io.open(path)
   file.lock(shared: true)
   read_header(file)
@@ -46,6 +49,9 @@ pub fn open_to_read(path: Path) -> SlotFile {
 
 // Waits for every other run, and keeps them out until the result is dropped.
 pub fn open_to_write(path: Path) -> SlotFile {
+  claim before read_header(file) { io.File.lock(file, shared: false) returned _ }
+  claim if succeeds { io.File.lock(result.file, shared: false) returned _ }
+
   file = io.open_to_write(path, create: false)
   file.lock()
   read_header(file)

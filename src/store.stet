@@ -41,6 +41,15 @@ pub type Writer { pub readonly reader: Reader, is_in_doubt: Bool = false }
 pub fn open_to_read(path: Path) -> Reader {
   claim never uses files except [files.read, io.File.lock, io.File.sync]
 
+  // It shows what recovery finds in a scan, which comes after the lock and the flush.
+  claim before SlotFile.scan(slots) {
+    io.File.lock(slots.file, _, _) returned _ and io.File.sync called
+  }
+
+  claim if succeeds {
+    any SlotFile.scan(_) returned scanned { recovery.recover(scanned) returned result.versions }
+  }
+
   slots = slot_file.open_to_read(path)
 
   // A writer that was killed may have closed a ring that a power cut could still break. A
@@ -61,6 +70,13 @@ pub fn open_to_write(path: Path) -> Writer {
   }
 
   claim before io.File.write_at(_, _, _) { recovery.recover returned _ }
+  claim never uses files except [files.read, slot_file.open_to_write, io.sync_parent, settle]
+
+  // No other run can change the store once it has been scanned.
+  claim before SlotFile.scan(slots) { io.File.lock(slots.file, shared: false) returned _ }
+
+  // The file's name is on the disk before the first commit.
+  claim if succeeds and result.reader.versions.total == 0 { io.sync_parent returned _ }
 
   slots = slot_file.open_to_write(path)
   pages = slots.scan()
