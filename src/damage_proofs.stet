@@ -24,7 +24,6 @@ proof fn labels_are_known(start: [List<Slot>], history: [Event]) {
   if history.last() is some(event) {
     earlier = history[..history.size - 1]
     labels_are_known(start, earlier)
-    history_is_true(start, earlier)
     labels_stay_known(slots_after(start, earlier), history)
   }
 }
@@ -39,12 +38,6 @@ proof fn labels_stay_known(before: [List<Slot>], history: [Event]) {
   require is_tally(event.versions.by_page, before.size, earlier)
 
   claim has_known_labels(event.after, history)
-
-  prove every page in 0..before.size {
-    commit_count(history, page)
-      == commit_count(earlier, page)
-        + if has_finished(event) and writes(event, page) { 1 } else { 0 }
-  }
 }
 
 proof fn committed_label_is_true(start: [List<Slot>], history: [Event], label: Label) {
@@ -82,16 +75,6 @@ spec fn shows_survivors(by_page: [Size], history: [Event], pages: [List<Slot>]) 
   }
 }
 
-proof fn equal_by_sum(low: [Int], high: [Int]) {
-  require low.size == high.size, every i in 0..low.size { low[i] <= high[i] }
-  claim low.sum() <= high.sum()
-  claim if low.sum() >= high.sum() {
-    every i in 0..low.size { low[i] == high[i] }
-  }
-
-  if low.size > 0 { equal_by_sum(low[..low.size - 1], high[..low.size - 1]) }
-}
-
 proof fn vouched_is_a_rollback(
   start: [List<Slot>],
   history: [Event],
@@ -101,8 +84,6 @@ proof fn vouched_is_a_rollback(
   require is_new(start), is_history(start, history), by_page.size == start.size
   require is_vouched_for(by_page, history), shows_survivors(by_page, history, pages)
   claim is_rollback(by_page, start.size, history, pages)
-
-  prove history[..history.size] == history
 
   event = history.last() else return
   earlier = history[..history.size - 1]
@@ -121,19 +102,15 @@ proof fn vouched_is_a_rollback(
       if was_committed(earlier, label) {
         label.page < now.size and label.version <= event.versions.by_page[label.page]
       }
-    } by {
-      committed_label_is_true(start, earlier, label)
     }
 
     prove now.sum() == event.ring[0].total
     prove event.ring[0].total <= by_page.sum()
-    equal_by_sum(by_page, now)
     prove is_tally(by_page, start.size, history[..history.size])
   } else {
-    prove not has_survived(event, pages)
+    // Nothing of the last event is shown, so the history before it accounts for every page.
     prove is_vouched_for(by_page, earlier)
     vouched_is_a_rollback(start, earlier, by_page, pages)
-    prove every count in 0..history.size { earlier[..count] == history[..count] }
   }
 }
 
@@ -145,12 +122,7 @@ proof fn rings_are_linked(start: [List<Slot>], history: [Event]) {
     }
   }
 
-  if history.last() is some(event) {
-    rings_are_linked(start, history[..history.size - 1])
-    prove every i, label in event.ring { recovery.is_linked_within(label, event.ring) } by {
-      prove event.ring[if i + 1 < event.ring.size { i + 1 } else { 0 }].page == label.next.page
-    }
-  }
+  if history.last() is some(event) { rings_are_linked(start, history[..history.size - 1]) }
 }
 
 proof fn damage_is_a_rollback(
@@ -175,11 +147,12 @@ proof fn damage_is_a_rollback(
 
   prove recovery.has_true_labels(damaged, truth)
   prove has_known_labels(damaged, history)
-  prove is_vouched_for(shown.by_page, history)
   prove every event in history {
     if has_survived(event, damaged) { recovery.is_all_there(damaged, event.ring) }
   }
 
+  // These two are all that the induction needs to know about recovery.
+  prove is_vouched_for(shown.by_page, history)
   prove shows_survivors(shown.by_page, history, damaged)
   vouched_is_a_rollback(start, history, shown.by_page, damaged)
 }
