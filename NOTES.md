@@ -7,11 +7,12 @@
   commit was flushed", which is a commit record in all but name.
 - **Should damage to the latest transaction be reported?** Without a commit record it can't be told
   from a crash, so it's rolled back whole. So is a run of latest transactions that are all damaged.
-- **Should `create` mark every page as unwritten?** Zeros stand for that now, so a page whose slots
-  are all zeroed looks unwritten. With two slots, so does one that a crash tore, if its other slot
-  is zeroed before a writer next opens the store. That's reported only if a later transaction gives
-  it away. A mark would change the file format. These two questions are the only exceptions to rules
-  2 and 5.
+- **Should `create` mark every page as unwritten?** Zeros stand for that now, so a page that has
+  lost every version can pass for unwritten if its first slot is zeroed. With two slots, a crash and
+  one zeroed slot can do it, until a wipe's mark reaches the disk. A mark from `create` would change
+  the file format, so there's none.
+
+The last two are the only exceptions to rules 2 and 5, on a disk that's as README.md assumes.
 
 ## Rules that must always hold
 1. A transaction that is missing any of its writes stays invisible, through all later commits and
@@ -35,4 +36,5 @@
 - `create` replaces only an empty file, and may leave one if it fails.
 - A wipe leaves a mark in a written page's slot, so that the page can't later pass for unwritten.
   `inspect` doesn't list such a slot.
+- An earlier version that's damaged is just no longer kept, since a crash can destroy one too.
 - `get`, `put` and `run` refuse a damaged store and leave it as it is. `salvage` refuses a sound one.

@@ -47,31 +47,70 @@ N + 1. The first writer also flushes the file's name. Opening a cached store of 
 pages (1 GB) took 0.3 s and 180 MB.
 
 ## What's proved
+**The protocol.** These are proved of the engine's own code for rings, slot choice and recovery, on
+the model of the slots in src/guarantees.stet.
 - After any history of commits and wipes, in which any write may land, tear or be lost, recovery
   succeeds, and each page's version number counts just the transactions whose writes all landed.
   So an unfinished transaction never counts, a finished one always does however much of its ring is
-  overwritten, and no reuse of a slot changes a decision. This is proved of the engine's own code
-  for rings, slot choice and recovery, on the model of the slots in src/guarantees.stet. It assumes
-  that this code returns, and doesn't hang or panic.
+  overwritten, and no reuse of a slot changes a decision.
+- If any slots are then destroyed, or go back to older committed versions, recovery either reports
+  damage or gives the versions that the store had at some point in that history. So it never shows
+  part of a transaction. It never goes back past a transaction whose writes are all still there.
+- Recovery never panics or hangs, whatever the slots hold.
+
+**The writes are the model's.**
+- A commit writes only its transaction's ring: each page's next version, with its link, its total
+  and the contents that it was given, in that version's slot. It writes them all before it flushes.
 - A commit that succeeds has made one write for each page and then one flush, none of which failed,
   and no other file call. An empty one has no flush to make.
-- A commit writes only its pages' next versions. After a disk error, that writer's commits write
-  nothing more.
-- A writer is handed out only after it has wiped all the debris that its scan found, and nothing
-  else, and has flushed.
-- Opening a store to read writes nothing, and a read refuses any version later than the committed one.
-- No two slots overlap.
+- A commit is refused only for a page that doesn't exist, for contents that are too large, or after
+  a disk error. After such an error, that writer's commits write nothing more.
+- A writer is handed out only after it has wiped all the debris that its scan found, written all of
+  the latest commit again, and then flushed. It writes to no other slot, and what it writes over a
+  version is the very bytes that it read there.
+- No two slots overlap, and each of those writes stays in its own, however little of it arrives. If
+  it all arrives, the slot reads as it was meant to.
+- The command changes files only by creating a store, opening one to write, and committing. `put`
+  succeeds, and `run` answers a `commit`, only after a commit has succeeded.
+
+**The reads.** What these say of the file assumes that it doesn't change during the call.
+- A header reads back as it was written, and so do a slot's label and contents.
+- A scan reports what each slot of the file holds, and an opened store starts from the versions that
+  recovery finds in that scan. Opening a store to read writes nothing.
+- A read returns the contents of the page and version that were asked for, and refuses any version
+  later than the committed one. It returns every committed version that's intact, unless the file
+  can't be read.
+- A store is locked before it's scanned, a writer's lock isn't shared, and the command never unlocks
+  a file that it has open.
+
+## Where the proofs stop
+- They assume that a torn or damaged slot fails its checksum. That's checked on every read, and is
+  only as sure as a 64-bit hash.
+- The model has one copy of each slot, and its history has one event at a time. No single proof runs
+  the real commands on a failing disk. The claims on writes and reads are about one call each, and
+  it's only tested that those calls add up to such a history.
+- The model's slots have labels and no contents. So a read is proved to return what's in the right
+  slot, and a commit to put the right bytes there, but not that the disk keeps them in between.
+- Outside recovery, they say nothing of a call that panics, as a commit would after 2^56 writes.
 
 ## What's only tested
-- That the real file behaves as that model does, and that a page's bytes read back. The tests use a
-  simulated disk with kills, power cuts, torn writes and failed flushes, during recovery too, and
-  they kill the built program.
-- That commands take turns.
-- That a store which has lost a committed version is reported as damaged, and never shows part of a
-  transaction. Checksums are checked on every read.
+- That the real file behaves as the model does, including what a failed flush leaves in memory and
+  not on the disk. The tests use a simulated disk with kills, power cuts, torn writes and failed
+  flushes, during recovery too, and they kill the built program.
+- That one lost slot is reported or undoes just the latest transaction, even after crashes and
+  wipes, apart from the case of zeros below. The proof allows a longer rollback where reuse has
+  broken the earlier rings.
+- That the locks make commands take turns.
+- That `create` makes a file of blank slots, whole or not at all.
+- How the command reads its arguments and input, what it prints, and its exit codes. That includes
+  `inspect` and `salvage`.
 
 ## What it can't promise
-- Damage to the latest transaction looks just like a crash, so that one is rolled back whole.
+- Damage to the latest transaction looks just like a crash, so that one is rolled back whole. If the
+  one before it is damaged too, so is that, and so on.
+- A page that has lost every version looks unwritten if its first slot reads as zeros, and it has no
+  mark from a wipe. That's reported only if a later transaction gives it away. With two slots it
+  takes only a crash and one zeroed slot, so keep the default of three.
 - It assumes that a power cut leaves each 512-byte sector old or new. A disk that garbles one while
   a writer is opening the store can lose the latest transaction.
 - After a failed flush, `get` may show a commit that a power cut then undoes. Any `run` or `put`
