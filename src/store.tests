@@ -122,3 +122,12 @@ test "losing a page's only version is reported, if a crash and a wipe took the o
   Fs.files["db"][at..at + 512].fill(noise)
   expect open_to_read("db") fails Damaged {}
 }
+
+test "losing a page that every transaction wrote is damage, and doesn't undo them all" {
+  _ = new_store()
+  put([0, 1], "a")
+  put([0, 2], "b")
+  Fs.files["db"][shape.offset(0, 0)..shape.offset(1, 0)].fill(0)
+  expect open_to_read("db") fails Damaged {}
+  expect open_to_write("db") fails Damaged {}
+}
