@@ -51,6 +51,26 @@ proof fn committed_label_is_true(start: [List<Slot>], history: [Event], label: L
   }
 }
 
+// Each finished transaction has a higher total than those before it.
+proof fn a_total_names_one_transaction(
+  start: [List<Slot>],
+  history: [Event],
+  first: Label,
+  second: Label,
+) {
+  require is_new(start), is_history(start, history)
+  require was_committed(history, first), was_committed(history, second)
+  claim if first.total == second.total { is_one_transaction(history, first, second) }
+
+  earlier = history[..history.size - 1]
+  history_is_true(start, earlier)
+  if was_committed(earlier, first) { committed_label_is_true(start, earlier, first) }
+  if was_committed(earlier, second) { committed_label_is_true(start, earlier, second) }
+  if was_committed(earlier, first) and was_committed(earlier, second) {
+    a_total_names_one_transaction(start, earlier, first, second)
+  }
+}
+
 // Each page shows a committed version, whose transaction's total is no more than their sum.
 spec fn is_vouched_for(by_page: [Size], history: [Event]) -> Bool {
   every page, version in by_page { version == 0 or has_voucher(by_page, history, page) }

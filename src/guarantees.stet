@@ -56,6 +56,25 @@ pub proof fn damage_never_shows_part_of_a_transaction(
   damage_is_a_rollback(start, history, damaged, shown)
 }
 
+// Nor does it take a run of damaged transactions for one crash. If it succeeds, then of all the
+// finished transactions that it undoes, at most one has any write left in the slots.
+pub proof fn damage_never_hides_two_transactions(
+  start: [List<Slot>],
+  history: [Event],
+  damaged: List<List<Slot>>,
+  shown: Versions,
+  first: Label,
+  second: Label,
+) {
+  require is_new(start), is_history(start, history)
+  require recover(damaged) returns _, recover(damaged) == shown
+  require was_committed(history, first), is_hidden(first, damaged, shown)
+  require was_committed(history, second), is_hidden(second, damaged, shown)
+  claim is_one_transaction(history, first, second)
+
+  a_total_names_one_transaction(start, history, first, second)
+}
+
 // The claims above aren't empty: a crash that tears one of two writes is such a history, and
 // it can be damaged.
 pub proof fn a_torn_commit_is_a_history(versions: Versions, event: Event) {
@@ -95,6 +114,16 @@ spec fn was_committed(history: [Event], label: Label) -> Bool {
   event = history.last() else return false
   (has_finished(event) and event.ring.has(label))
     or was_committed(history[..history.size - 1], label)
+}
+
+spec fn is_hidden(label: Label, pages: [List<Slot>], shown: Versions) -> Bool {
+  has_landed(label, pages) and shown.by_page.get(label.page) is some(own) and own < label.version
+}
+
+spec fn is_one_transaction(history: [Event], first: Label, second: Label) -> Bool {
+  any event in history {
+    has_finished(event) and event.ring.has(first) and event.ring.has(second)
+  }
 }
 
 // The versions are those after the first `count` events, and no later commit is still all there.

@@ -171,6 +171,55 @@ test "after any five transactions on two pages, a lost slot is reported or undoe
   }
 }
 
+// Every choice of pages out of three, in every order.
+fn every_order() -> List<List<Size>> {
+  var orders: List<List<Size>> = [[]]
+  for _ in 0..3 {
+    for shorter in copy orders {
+      for page in [Size(0), 1, 2] {
+        if not shorter.has(page) { orders.push_unique(shorter + [page]) }
+      }
+    }
+  }
+
+  orders
+}
+
+// The versions that are in the slots, and later than those that recovery shows.
+fn World.hidden(self, shown: Versions) -> List<Label> {
+  @pages.flat_map(slots => slots.filter_map(slot => {
+    if slot is :intact(label) and label.version > shown.by_page[label.page] { label } else { none }
+  }))
+}
+
+test "whichever slots are zeroed, recovery hides only writes that one crash could have left" {
+  set_time_limit(120s)
+  orders = every_order()
+  var worlds = Set.of([World(3, 2)])
+  for _ in 0..4 {
+    for start in worlds.keys() {
+      for pages in orders.filter(pages => pages.is_sorted()) {
+        var world = copy start
+        world.attempt(pages.map(page => (page, Fate.lands)))
+        worlds.add(world)
+      }
+    }
+  }
+
+  for world in worlds {
+    for zeroed in 0..1 << 6 {
+      var damaged = copy world
+      for at in 0..6 {
+        if (zeroed >> at) % 2 == 1 { damaged.pages[at / 2][at % 2] = :blank }
+      }
+
+      shown = recover(damaged.pages) catch Damaged(_) { continue }
+      hidden = damaged.hidden(shown)
+      expect orders.any(pages => hidden.all(label => shown.next_ring(pages).has(label)))
+    }
+  }
+}
+
 // A transaction, whose writes all land unless there's a crash. One with no writes is just a wipe.
 data Attempt { is_written: [Bool; 4], crash: [Fate; 4]? }
 
