@@ -33,12 +33,17 @@ spec fn next_truth(truth: Truth, event: Event) -> Truth {
     ..truth,
     links_to_gap: range_list(0, truth.committed.size)
       .map(page => links_between(event.written, page, gap)),
+    unfinished_total: event.ring[gap].total,
   }
 }
 
 spec fn truth_after(start: [List<Slot>], history: [Event]) -> Truth {
-  event = history.last()
-    else return Truth { committed: start.map(_ => 0), links_to_gap: start.map(_ => 0) }
+  event = history.last() else return Truth {
+    committed: start.map(_ => 0),
+    links_to_gap: start.map(_ => 0),
+    unfinished_total: 0,
+  }
+
   next_truth(truth_after(start, history[..history.size - 1]), event)
 }
 
@@ -88,6 +93,7 @@ proof fn crash_is_true(before: [List<Slot>], truth: Truth, event: Event) {
   claim stands_for(event.after, next_truth(truth, event))
 
   committed_slots_are_kept(before, truth, event)
+  pigeonhole_in_range(event.written, page => page, 0, before.size)
   next = next_truth(truth, event)
   prove every label in event.ring {
     if has_landed(label, event.after) { recovery.leads_to_gap(label.page, label, next) }

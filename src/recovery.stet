@@ -143,6 +143,11 @@ pub fn recover(pages: [List<Slot>]) -> Versions fails Damaged {
     }
   }
 
+  // The versions that it hides all have one total.
+  claim if succeeds {
+    any total: Int { hides_only(pages, result, total) }
+  }
+
   found = verdicts(pages)
   by_page = List.filled_by(pages.size, page => committed_version(pages[page], found[page]))
   prove every truth: Truth {
@@ -154,7 +159,66 @@ pub fn recover(pages: [List<Slot>]) -> Versions fails Damaged {
     if not is_accounted_for(slots, versions.by_page[page], versions.total) { fail Damaged {} }
   }
 
+  prove every truth: Truth {
+    if stands_for(pages, truth) { hides_only(pages, versions, truth.unfinished_total) }
+  }
+
+  if not is_one_crash(pages, versions) { fail Damaged {} }
   versions
+}
+
+// A crash leaves writes of just one transaction, which would have come next. So any other version
+// that's about to be hidden shows that a commit has been lost.
+fn is_one_crash(pages: [List<Slot>], versions: Versions) -> Bool {
+  proved require versions.by_page.size == pages.size
+  claim if result {
+    any total: Int { hides_only(pages, versions, total) }
+  }
+
+  claim every total: Int {
+    if hides_only(pages, versions, total) { result }
+  }
+
+  total = first_hidden(pages, versions)?.total else 0
+  for page, slots in pages {
+    for slot in slots {
+      if slot is :intact(label) and label.version > versions.by_page[page] {
+        if label.total != total or not could_come_next(label, versions) { return false }
+      }
+    }
+  }
+
+  prove hides_only(pages, versions, total)
+  true
+}
+
+fn first_hidden(pages: [List<Slot>], versions: Versions) -> Label? {
+  proved require versions.by_page.size == pages.size
+  claim if result is some(label) {
+    any page, slots in pages {
+      slots.has(:intact(label)) and label.version > versions.by_page[page]
+    }
+  } else {
+    every page, slots in pages {
+      every slot in slots {
+        if slot is :intact(label) { label.version <= versions.by_page[page] }
+      }
+    }
+  }
+
+  for page, slots in pages {
+    for slot in slots {
+      if slot is :intact(label) and label.version > versions.by_page[page] { return label }
+    }
+  }
+
+  none
+}
+
+// It links to a page's next version, and its transaction has no more writes than there are pages.
+fn could_come_next(label: Label, versions: Versions) -> Bool {
+  versions.by_page.get(label.next.page) == label.next.version - 1
+    and label.total - versions.total <= versions.by_page.size
 }
 
 // If the disk spoils a committed version, its ring looks unfinished. But the versions then add up
@@ -185,8 +249,8 @@ pub fn wiped_slot(committed: Size) -> Slot {
 
 // What has really happened to a store, which recovery can't see. `committed` has each page's
 // committed version. For each page of an unfinished transaction, `links_to_gap` says how far along
-// the ring there's a write that never arrived.
-pub spec data Truth { committed: List<Int>, links_to_gap: List<Int> }
+// the ring there's a write that never arrived. `unfinished_total` is that transaction's total.
+pub spec data Truth { committed: List<Int>, links_to_gap: List<Int>, unfinished_total: Int }
 
 // The slots are ones that the engine could have left, if this is the truth. guarantees.stet proves
 // that it holds of a new store, and after every commit, crash and wipe.
@@ -231,7 +295,22 @@ pub spec fn leads_to_gap(page: Int, label: Label, truth: Truth) -> Bool {
   next = truth.committed.get(label.next.page) else return false
   from_here = truth.links_to_gap.get(page) else return false
   from_next = truth.links_to_gap.get(label.next.page) else return false
-  label.version == own + 1 and label.next.version == next + 1 and 0 <= from_next < from_here
+  label.version == own + 1
+    and label.next.version == next + 1
+    and 0 <= from_next < from_here
+    and label.total == truth.unfinished_total
+    and label.total <= truth.committed.sum() + truth.committed.size
+}
+
+// Every version that's later than the one shown has this total, and could have come next.
+pub spec fn hides_only(pages: [List<Slot>], shown: Versions, total: Int) -> Bool {
+  every page, slots in pages {
+    every slot in slots {
+      if slot is :intact(label) and label.version > (shown.by_page.get(page) else 0) {
+        label.total == total and could_come_next(label, shown)
+      }
+    }
+  }
 }
 
 // Each of these labels is its page's only one for that version, and links to another of them.
