@@ -131,3 +131,11 @@ test "losing a page that every transaction wrote is damage, and doesn't undo the
   expect open_to_read("db") fails Damaged {}
   expect open_to_write("db") fails Damaged {}
 }
+
+test "a page whose two versions are both overwritten with noise doesn't read as unwritten" {
+  roomy = Layout { ..shape, slot_count: 3 }
+  slot_file.create("db", roomy)
+  for text in ["a", "b"] { put([0], text) }
+  Fs.files["db"][roomy.offset(0, 1)..roomy.offset(1, 0)].fill('x')
+  expect open_to_read("db") fails Damaged {}
+}
