@@ -220,6 +220,33 @@ test "whichever slots are zeroed, recovery hides only writes that one crash coul
   }
 }
 
+test "however many slots are torn, no page silently goes back by more than one version" {
+  slot_count = each(2..=5)
+  var world = World(2, slot_count)
+  for _ in 0..each(1..=11) { world.attempt([(0, :lands)]) }
+
+  // The last attempt is a commit, or any kind of crash.
+  world.attempt([(0, each(Fate.all)), (1, each(Fate.lands, :lost))])
+  if each(false, true) { world.wipe() }
+
+  for torn in 0..1 << slot_count {
+    var damaged = copy world
+    for at in 0..slot_count {
+      if (torn >> at) % 2 == 1 { damaged.pages[0][at] = :torn }
+    }
+
+    shown = damaged.shown() else continue
+    expect shown[0] >= world.committed[0] - 1
+  }
+}
+
+test "losing earlier versions isn't reported, while a later one can't have been among them" {
+  var world = World(1, 4)
+  for _ in 0..8 { world.attempt([(0, :lands)]) }
+  for at in each<List<Int>>([1], [2], [3], [1, 3], [2, 3]) { world.pages[0][at] = :torn }
+  expect world.shown() == [8]
+}
+
 // A transaction, whose writes all land unless there's a crash. One with no writes is just a wipe.
 data Attempt { is_written: [Bool; 4], crash: [Fate; 4]? }
 
