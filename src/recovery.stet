@@ -157,6 +157,7 @@ pub fn recover(pages: [List<Slot>]) -> Versions fails Damaged {
   versions = Versions.of(by_page) else fail Damaged {}
   for page, slots in pages {
     if not is_accounted_for(slots, versions.by_page[page], versions.total) { fail Damaged {} }
+    if may_have_lost_two(slots, versions.by_page[page]) { fail Damaged {} }
   }
 
   prove every truth: Truth {
@@ -231,6 +232,14 @@ fn is_accounted_for(slots: [Slot], version: Size, total: Size) -> Bool {
 // Version 1 goes in slot 1. So if slot 0 has been used, the page has had a committed version.
 fn looks_unwritten(slots: [Slot]) -> Bool { slots.first() == :blank and not slots.has(:vacated) }
 
+// A crash can tear only the slot of a page's next version. If the one after that is torn as well,
+// both may have held commits.
+fn may_have_lost_two(slots: [Slot], version: Size) -> Bool {
+  slots.size > 0
+    and slots[(version + 1) % slots.size].is_debris(version)
+    and slots[(version + 2) % slots.size] is :torn
+}
+
 // Debris is what an unfinished transaction leaves, and it has to be wiped before the next commit.
 // That commit may use the version number that a broken link names, and so close the ring.
 pub fn Slot.is_debris(self, committed: Size) -> Bool {
@@ -258,7 +267,9 @@ pub spec fn stands_for(pages: [List<Slot>], truth: Truth) -> Bool {
   has_true_labels(pages, truth)
     and truth.committed.sum() <= 1 << 56
     and every page, slots in pages {
-      slots.size >= 2 and holds_version(slots, truth.committed[page])
+      slots.size >= 2
+        and holds_version(slots, truth.committed[page])
+        and has_debris_only_next(slots, truth.committed[page])
     }
 }
 
@@ -282,6 +293,14 @@ pub spec fn holds_version(slots: [Slot], version: Int) -> Bool {
       and slots.size > 0
       and slots[version % slots.size] is :intact(label)
       and label.version == version)
+}
+
+pub spec fn has_debris_only_next(slots: [Slot], version: Int) -> Bool {
+  every at, slot in slots {
+    if slot is :torn or (slot is :intact(label) and label.version > version) {
+      at == (version + 1) % slots.size
+    }
+  }
 }
 
 pub spec fn is_committed(page: Int, label: Label, truth: Truth) -> Bool {
