@@ -138,8 +138,12 @@ test "no other command gets between a session's read and its commit" with scenar
   )
 }
 
+fn store_bytes() -> List<u8> {
+  scenarios.read_file_bytes("db") else panic("the scene has a store")
+}
+
 fn flip_byte(at: Size) {
-  var bytes = scenarios.read_file_bytes("db") else panic("the scene has a store")
+  var bytes = store_bytes()
   bytes[at] ^= 1
   scenarios.write_file("db", bytes)
 }
@@ -178,5 +182,13 @@ test "a damaged store can only be inspected and salvaged" with scenarios {
     expect run_command("salvage db 1 1") == printed("bo")
     expect run_command("salvage db 0 1") == failed(1, "the store doesn't have version 1 of page 0")
     expect run_command("salvage db 3 1") == failed(1, "there's no page 3: the pages are 0 to 2")
+  })
+}
+
+test "a store that's cut short can be inspected and salvaged" with scenarios {
+  with_store(() => {
+    scenarios.write_file("db", store_bytes()[..10_239])
+    expect run_command("salvage db 1 1") == printed("bo")
+    expect run_command("inspect db").stdout.contains("page 1 slot 1 at byte 7168: version 1")
   })
 }
