@@ -192,3 +192,35 @@ test "a store that's cut short can be inspected and salvaged" with scenarios {
     expect run_command("inspect db").stdout.contains("page 1 slot 1 at byte 7168: version 1")
   })
 }
+
+test "whatever size a store has become, just its whole versions are listed and salvaged"
+    with scenarios {
+  // These end at each slot's edge, and a byte to either side, and go on past the store's end.
+  size = 4096 + 1024 * each(0..=8) + each(-1, 0, 1)
+  if size < 4096 or size == 10_240 { return }
+  with_store(() => {
+    expect run_command("put db -t 1=cy -t 2=di") == printed("")
+    var bytes = store_bytes()
+    bytes.grow_to(size, 0)
+    scenarios.write_file("db", bytes[..size])
+
+    wrong_size = failed(3, "the store is damaged: its size isn't what its header says")
+    for command in ["get db 0", "put db -t 0=x", "run db"] {
+      expect run_command(command) == wrong_size
+    }
+
+    listing = run_command("inspect db")
+    expect listing.exit_code == 3 and listing.stderr == wrong_size.stderr
+    for (page, version, at, text) in [
+      (0, 1, 5120, "ann"),
+      (1, 2, 6144, "cy"),
+      (1, 1, 7168, "bo"),
+      (2, 1, 9216, "di"),
+    ] {
+      is_whole = at + 1024 <= size
+      expect listing.stdout.contains("at byte {at}: version {version}") == is_whole
+      expect run_command("salvage db {page} {version}")
+        == if is_whole { printed(text) } else { wrong_size }
+    }
+  })
+}
