@@ -3,7 +3,7 @@ import io
 import ./layout { Layout }
 import ./recovery { Damaged, Slot }
 import ./rings { Label, Verdict }
-import ./slot_file
+import ./slot_file { BadFile, SlotFile }
 import ./store { Refusal }
 
 pub data NotDamaged {}
@@ -20,15 +20,17 @@ fn describe_version(label: Label, is_head: Bool, verdict: Verdict) -> Text {
   "version {label.version} -> page {label.next.page} version {label.next.version}, {state}"
 }
 
+data Scan { shape: Layout, pages: List<List<Slot>>, has_right_size: Bool }
+
 // The lock ends when this returns, so that a pager doesn't hold up writers.
-fn scan(path: Path) -> (Layout, List<List<Slot>>) {
+fn scan(path: Path) -> Scan {
   slots = slot_file.open_to_read(path)
-  (slots.layout, slots.scan())
+  Scan { shape: slots.layout, pages: slots.scan_remains(), has_right_size: slots.has_right_size() }
 }
 
 // Prints a line for each slot that isn't empty, and then fails if the store is damaged.
 pub fn print_slots(path: Path) {
-  (shape, pages) = scan(path)
+  Scan { shape, pages, has_right_size } = scan(path)
   verdicts = recovery.verdicts(pages)
   io.with_stdout(add => {
     add("pages: {shape.page_count}, page size: {shape.page_size}, slots: {shape.slot_count}\n")
@@ -46,6 +48,7 @@ pub fn print_slots(path: Path) {
     }
   })
 
+  if not has_right_size { fail BadFile.wrong_size }
   _ = recovery.recover(pages)
 }
 
@@ -54,9 +57,12 @@ pub fn print_slots(path: Path) {
 pub fn salvage(path: Path, page: Size, version: Size) -> List<u8> {
   slots = slot_file.open_to_read(path)
   if page >= slots.layout.page_count { fail Refusal.no_such_page(page, slots.layout.page_count) }
-  _ = recovery.recover(slots.scan()) catch Damaged(_) {
-    return slots.read_version(page, version) else fail Refusal.version_not_kept(page, version)
-  }
+  if not is_damaged(slots) { fail NotDamaged {} }
+  slots.read_version(page, version) else fail Refusal.version_not_kept(page, version)
+}
 
-  fail NotDamaged {}
+fn is_damaged(slots: SlotFile) -> Bool {
+  if not slots.has_right_size() { return true }
+  _ = recovery.recover(slots.scan()) catch Damaged(_) { return true }
+  false
 }

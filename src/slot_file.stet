@@ -60,11 +60,12 @@ pub fn open_to_write(path: Path) -> SlotFile {
 fn read_header(take file: io.File) -> SlotFile {
   header = file.read_exact(0, header_size) else fail BadFile.no_header
   shape = layout.decode_header(header) else fail BadFile.no_header
-  if file.size() != shape.file_size() { fail BadFile.wrong_size }
   SlotFile { file, layout: shape }
 }
 
-// Reads and checks every slot of every page.
+pub fn SlotFile.has_right_size(self) -> Bool { @file.size() == @layout.file_size() }
+
+// Reads and checks every slot of every page. It refuses a file of the wrong size.
 pub fn SlotFile.scan(self) -> List<List<Slot>> {
   claim never uses files except [files.read]
   claim if succeeds { result.size == @layout.page_count }
@@ -72,17 +73,43 @@ pub fn SlotFile.scan(self) -> List<List<Slot>> {
     if succeeds and io.holds(@file.name, bytes) { is_scan_of(@layout, bytes, result) }
   }
 
+  if not @has_right_size() { fail BadFile.wrong_size }
+  @scan_first(@layout.page_count)
+}
+
+// Scans as many slots as the file has. If it's cut short, the last page may have only some.
+pub fn SlotFile.scan_remains(self) -> List<List<Slot>> {
+  whole_slots = (min(@file.size(), @layout.file_size()) - header_size) / @layout.slot_size()
+  if whole_slots <= 0 { return [] }
+
+  page = whole_slots / @layout.slot_count
+  var pages = @scan_first(page), last = List<Slot>()
+  for slot in 0..whole_slots % @layout.slot_count {
+    last.push(@layout.classify(page, slot, @read_slot(page, slot)))
+  }
+
+  if not last.is_empty() { pages.push(last) }
+  pages
+}
+
+fn SlotFile.scan_first(self, page_count: Size) -> List<List<Slot>> {
+  require page_count <= @layout.page_count
+  claim if succeeds { result.size == page_count }
+  claim every bytes: List<u8> {
+    if succeeds and io.holds(@file.name, bytes) { is_scan_of(@layout, bytes, result) }
+  }
+
   slot_size = @layout.slot_size()
   stride = slot_size * @layout.slot_count
-  pages_per_read = min(chunk_size.ceil_div(stride), @layout.page_count)
+  pages_per_read = min(chunk_size.ceil_div(stride), page_count)
   var pages = List<List<Slot>>(), buffer = List.filled(pages_per_read * stride, u8(0))
-  while pages.size < @layout.page_count {
-    invariant pages.size <= @layout.page_count
+  while pages.size < page_count {
+    invariant pages.size <= page_count
     invariant every bytes: List<u8> {
       if io.holds(@file.name, bytes) { is_scan_of(@layout, bytes, pages) }
     }
 
-    buffer.truncate((@layout.page_count - pages.size) * stride)
+    buffer.truncate((page_count - pages.size) * stride)
     size_read = @file.read_at(@layout.offset(pages.size, 0), edit buffer)
     if size_read < buffer.size { fail BadFile.wrong_size }
     for bytes in buffer.chunks(stride) {

@@ -71,7 +71,7 @@ test "a file that isn't a whole store is refused" {
   create("db", small)
   whole = copy Fs.files["db"]
   Fs.files["db"] = copy whole[..whole.size - 1]
-  expect open_to_read("db") fails BadFile.wrong_size
+  expect open_to_read("db").scan() fails BadFile.wrong_size
   Fs.files["db"] = copy whole[1..]
   expect open_to_read("db") fails BadFile.no_header
   Fs.files["db"] = []
