@@ -74,6 +74,10 @@ test "of two runs that make the same store, one is refused" with scenarios {
   with_store(() => check_concurrent("create new --pages 1", "create new --pages 2"))
 }
 
+test "a put that meets a create doesn't report damage" with scenarios {
+  with_store(() => check_concurrent("create new --pages 1", "put new -t 0=x", reads: ["get new 0"]))
+}
+
 test "a session reads its own writes, and keeps only those that it commits" with scenarios {
   lines = ["put 0 x", "get 0", "abort", "get 0", "", "put 2 a", "put 2 5%25%0A", "commit", "get 2"]
   with_store(() => {
