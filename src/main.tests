@@ -78,6 +78,30 @@ test "a put that meets a create doesn't report damage" with scenarios {
   with_store(() => check_concurrent("create new --pages 1", "put new -t 0=x", reads: ["get new 0"]))
 }
 
+const every_command: List<Text> = [
+  "create new --pages 1",
+  "put new -t 0=x",
+  "get new 0",
+  "run new",
+  "inspect new",
+  "salvage new 0 1",
+]
+
+test "any two commands take turns, whether or not the store has been made" with scenarios {
+  set_time_limit(120s)
+  (first, second, is_made) = (each(every_command), each(every_command), each(false, true))
+  scenarios.run(main, autostart: false, () => {
+    if is_made { expect run_command("create new --pages 1") == printed("") }
+    check_concurrent(
+      first,
+      second,
+      reads: ["get new 0"],
+      first_input: "get 0\nput 0 a\ncommit\n",
+      second_input: "get 0\nput 0 b\ncommit\n",
+    )
+  })
+}
+
 test "a session reads its own writes, and keeps only those that it commits" with scenarios {
   lines = ["put 0 x", "get 0", "abort", "get 0", "", "put 2 a", "put 2 5%25%0A", "commit", "get 2"]
   with_store(() => {
