@@ -58,6 +58,9 @@ pub fn open_to_write(path: Path) -> SlotFile {
 }
 
 fn read_header(take file: io.File) -> SlotFile {
+  // An empty file only holds the name for a `create` that hasn't finished.
+  if file.size() == 0 { fail file.error(:missing) }
+
   header = file.read_exact(0, header_size) else fail BadFile.no_header
   shape = layout.decode_header(header) else fail BadFile.no_header
   SlotFile { file, layout: shape }

@@ -74,6 +74,8 @@ test "a file that isn't a whole store is refused" {
   expect open_to_read("db").scan() fails BadFile.wrong_size
   Fs.files["db"] = copy whole[1..]
   expect open_to_read("db") fails BadFile.no_header
-  Fs.files["db"] = []
+  Fs.files["db"] = copy whole[..1]
   expect open_to_read("db") fails BadFile.no_header
+  Fs.files["db"] = []
+  expect open_to_read("db") fails io.Error { reason: :missing, .. }
 }
