@@ -1,3 +1,4 @@
+import file_details
 import system { FakeDisk }
 
 with Fs, Disk, FileInfo, FileControl = FakeDisk.new()
@@ -138,4 +139,16 @@ test "a page whose two versions are both overwritten with noise doesn't read as 
   for text in ["a", "b"] { put([0], text) }
   Fs.files["db"][roomy.offset(0, 1)..roomy.offset(1, 0)].fill('x')
   expect open_to_read("db") fails Damaged {}
+}
+
+test "a commit through a link survives, if the store's creator died before flushing its name" {
+  // This is what `create` has done when only the flush of the folder is left.
+  io.make_folders("far")
+  slot_file.create("far/draft", shape)
+  io.rename("far/draft", "far/db", durable: false)
+  file_details.make_symlink("far/db", "db")
+
+  put([0], "a")
+  Disk.restart(0)
+  expect open_to_read("db").texts() == ["a", "", ""]
 }
