@@ -3,6 +3,7 @@
 //     var writer = store.open_to_write(path)
 //     writer.commit(Map.of_pairs([(0, debit), (7, credit)]))
 //     balance = writer.reader.read(7)
+import file_details
 import io
 import ./guarantees { is_ring, may_settle }
 import ./layout { Layout }
@@ -82,8 +83,13 @@ pub fn open_to_write(path: Path) -> Writer {
   pages = slots.scan()
   versions = recovery.recover(pages)
 
-  // Whoever made the file may have been killed before its name was on the disk.
-  if versions.total == 0 { io.sync_parent(path) }
+  // Whoever made the file may have been killed before its name was on the disk. If the path is
+  // a link, the file has a name of its own, which may be in another folder.
+  if versions.total == 0 {
+    io.sync_parent(path)
+    io.sync_parent(file_details.resolve_link(path))
+  }
+
   settle(slots, pages, versions)
   Writer { reader: Reader { slots, versions } }
 }

@@ -35,6 +35,14 @@ cmp odd out
 expect_exit 0 "$PROGRAM" get db 1
 cmp noise out
 
+# A store can be made and written through a link into another folder.
+mkdir far
+ln -s far/db link
+expect_exit 0 "$PROGRAM" create link --pages 1
+expect_exit 0 "$PROGRAM" put link -f 0=noise
+expect_exit 0 "$PROGRAM" get far/db 0
+cmp noise out
+
 expect_exit 1 "$PROGRAM" get missing 0
 expect_text err 'no such file or folder'
 
