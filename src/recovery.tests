@@ -250,14 +250,15 @@ test "losing earlier versions isn't reported, while a later one can't have been 
 // A transaction, whose writes all land unless there's a crash. One with no writes is just a wipe.
 data Attempt { is_written: [Bool; 4], crash: [Fate; 4]? }
 
+fn World.make(edit self, attempt: Attempt) {
+  fates = attempt.crash else [Fate.lands; 4]
+  pages = [Size(0), 1, 2, 3].filter(page => attempt.is_written[page])
+  @attempt(pages.map(page => (page, fates[page])))
+}
+
 fn World.after(history: [Attempt], slot_count: Size) -> World {
   var world = World(4, slot_count)
-  for attempt in history {
-    fates = attempt.crash else [Fate.lands; 4]
-    pages = [Size(0), 1, 2, 3].filter(page => attempt.is_written[page])
-    world.attempt(pages.map(page => (page, fates[page])))
-  }
-
+  for attempt in history { world.make(attempt) }
   world
 }
 
@@ -276,5 +277,26 @@ test "damage never shows part of a transaction" (
     world.pages[page][Int(slot) % slot_count] = :torn
     shown = world.shown() else continue
     expect world.states.last_items(earlier_losses + 2).has(shown)
+  }
+}
+
+// The proofs end at the damage, and a store that isn't reported goes on being used.
+test "after damage that isn't reported, later commits and crashes recover to what finished" (
+  history: List<Attempt>,
+  damage: List<(Quarter, Quarter, Bool)>,
+  later: List<Attempt>,
+) {
+  slot_count = each(2, 3, 4)
+  var world = World.after(history, slot_count)
+  for (page, slot, is_zeroed) in damage {
+    var damaged = copy world
+    damaged.pages[page][slot % slot_count] = if is_zeroed { :blank } else { :torn }
+    damaged.committed = damaged.shown() else continue
+    world = damaged
+  }
+
+  for attempt in later {
+    world.make(attempt)
+    expect recover(world.pages).by_page == world.committed
   }
 }
