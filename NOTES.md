@@ -6,13 +6,28 @@
   closed in memory and not on the disk. Sparing that flush would take a mark that says "the last
   commit was flushed", which is a commit record in all but name.
 - **Should damage to the latest transaction be reported?** Without a commit record it can't be told
-  from a crash, so it's rolled back whole. So is a run of latest transactions that are all damaged.
-- **Should `create` mark every page as unwritten?** Zeros stand for that now, so a page that has
-  lost every version can pass for unwritten if its first slot is zeroed. With two slots, a crash and
-  one zeroed slot can do it, until a wipe's mark reaches the disk. A mark from `create` would change
-  the file format, so there's none.
+  from a crash, so it's rolled back whole. So is a run of latest transactions that are all damaged,
+  if what's left of them could be from one crash.
+- **Should `create` mark every slot as unwritten?** Zeros stand for that now. So if the latest
+  transactions wrote just one page, zeroing its slots can undo any number of them. With two slots, a
+  crash and one zeroed slot can do it, until a wipe's mark reaches the disk. A mark from `create`
+  would change the file format, so there's none.
+- **Is it right to refuse a store when a page's two oldest slots are both torn?** They may have held
+  two old versions or two new commits, and there's no telling which. It's reported as damage, by
+  rule 5, though the page may be fine. The alternative is to risk showing an old version.
+- **Should every writer write the latest commit again as it opens?** That saves a commit whose flush
+  had failed. But on a disk that garbles the sector it's writing when the power fails, it can lose
+  one that was reported. Reading past the cache would avoid both, at the cost of slower openings.
+- **May `get` show a commit whose flush failed?** It does, and a power cut can then undo what was
+  seen. Preventing that would have a reader write to the store, or read past the cache.
+- **Should `run` wait for its first `get` or `commit` to take the lock?** It takes it at its first
+  input, so `{ printf 'put 1 '; ringstore get db 0; …; } | ringstore run db` can wait forever.
+  Taking it later would refuse a bad `put` only then, and a long `run | run` would still hang.
+- **Should `salvage` work without a header, or past a sector that can't be read?** It does neither.
+  The first needs the layout as options. The second could reveal a sound store's unfinished writes.
 
-The last two are the only exceptions to rules 2 and 5, on a disk that's as README.md assumes.
+Damage that looks like a crash, and zeros, are the only exceptions to rules 2 and 5 on a disk that's
+as README.md assumes.
 
 ## Rules that must always hold
 1. A transaction that is missing any of its writes stays invisible, through all later commits and
@@ -33,8 +48,11 @@ The last two are the only exceptions to rules 2 and 5, on a disk that's as READM
   Its earlier commits stand.
 - Readers share the store, and a writer has it alone. A command waits as long as it takes for its
   turn. `run` holds the store from its first input until its input ends.
-- `create` replaces only an empty file, and may leave one if it fails.
+- `create` replaces only an empty file, and may leave one if it fails. The other commands take an
+  empty file for a missing one.
 - A wipe leaves a mark in a written page's slot, so that the page can't later pass for unwritten.
   `inspect` doesn't list such a slot.
-- An earlier version that's damaged is just no longer kept, since a crash can destroy one too.
+- An earlier version that's damaged is just no longer kept, since a crash can destroy one too. The
+  exception is a page's two oldest slots together, as above.
 - `get`, `put` and `run` refuse a damaged store and leave it as it is. `salvage` refuses a sound one.
+- A file of the wrong size is damaged. `inspect` and `salvage` use the slots that it has whole.

@@ -25,7 +25,7 @@ closed ring shows that the transaction finished. A commit is one write for each 
 | `get STORE PAGE` | Prints a page's bytes, or with `--version N` an earlier version that's still kept. |
 | `run STORE` | Runs lines of input: `put PAGE TEXT`, `get PAGE`, `commit` and `abort`. `%XX` in a text is any byte. Use it for many commits, or to read and write with nobody in between. |
 | `inspect STORE` | Lists the slots, their links and recovery's verdicts. |
-| `salvage STORE PAGE VERSION` | Prints any intact version from a damaged store, committed or not. |
+| `salvage STORE PAGE VERSION` | Prints any intact version from a damaged store, committed or not, even if the file is cut short. |
 
 It exits with 1 for a refusal or an I/O error, 2 for a wrong command line, 3 for a damaged store,
 and 4 if a commit may have happened without being reported. Stet code can use src/store.stet.
@@ -39,6 +39,10 @@ the version that a link names with the newest one that the named page has.
 | the same | Go on. If the links come back around, the ring is **closed**, and committed. |
 | later | The ring is **superseded**, and committed. A version gets a successor only once it has committed, so it doesn't matter that its slot may have been reused. |
 | earlier | The write never arrived. The ring is **unfinished**, and its pages show their previous versions. |
+
+A crash leaves writes of just one transaction, and tears at most one slot of a page. So the store is
+**damaged** if the unfinished versions can't all be from the transaction that came next, if a page's
+next two slots may both have held commits, or if a version that's shown counts one that's missing.
 
 A write takes its page's oldest slot, which no decision depends on. Before its first commit, a
 writer wipes what's left of any unfinished transaction, writes the latest commit again in case its
@@ -56,6 +60,8 @@ the model of the slots in src/guarantees.stet.
 - If any slots are then destroyed, or go back to older committed versions, recovery either reports
   damage or gives the versions that the store had at some point in that history. So it never shows
   part of a transaction. It never goes back past a transaction whose writes are all still there.
+- If it undoes several finished transactions without reporting damage, at most one of them has any
+  write left intact.
 - Recovery never panics or hangs, whatever the slots hold.
 
 **The writes are the model's.**
@@ -91,6 +97,7 @@ the model of the slots in src/guarantees.stet.
   it's only tested that those calls add up to such a history.
 - The model's slots have labels and no contents. So a read is proved to return what's in the right
   slot, and a commit to put the right bytes there, but not that the disk keeps them in between.
+- A history in the model has no damage before its end. Using a store after that is only tested.
 - Outside recovery, they say nothing of a call that panics, as a commit would after 2^56 writes.
 
 ## What's only tested
@@ -98,20 +105,25 @@ the model of the slots in src/guarantees.stet.
   not on the disk. The tests use a simulated disk with kills, power cuts, torn writes and failed
   flushes, during recovery too, and they kill the built program.
 - That one lost slot is reported or undoes just the latest transaction, even after crashes and
-  wipes, apart from the case of zeros below. The proof allows a longer rollback where reuse has
-  broken the earlier rings.
+  wipes, apart from the case of zeros below. The proof allows a longer rollback.
+- That damage which leaves noise, and not zeros or old versions, never silently puts a page back by
+  more than one version.
 - That the locks make commands take turns.
-- That `create` makes a file of blank slots, whole or not at all.
+- That `create` makes a file of blank slots, whole or not at all, and replaces no store.
+- That the store's name is on the disk before its first commit.
 - How the command reads its arguments and input, what it prints, and its exit codes. That includes
   `inspect` and `salvage`.
 
 ## What it can't promise
-- Damage to the latest transaction looks just like a crash, so that one is rolled back whole. If the
-  one before it is damaged too, so is that, and so on.
-- A page that has lost every version looks unwritten if its first slot reads as zeros, and it has no
-  mark from a wipe. That's reported only if a later transaction gives it away. With two slots it
-  takes only a crash and one zeroed slot, so keep the default of three.
+- Damage to the latest transaction looks just like a crash, so that one is rolled back whole. So is a run
+  of latest transactions that are all damaged, if what's left of them could be from one crash.
+- Zeros look like slots that were never written. So a page whose newest slots are zeroed goes back
+  to an earlier version, or to being unwritten, unless another page's version gives that away. With
+  two slots, a crash and one zeroed slot can empty a page, so keep the default of three.
+- `inspect` and `salvage` need an intact header, and a disk that can read the whole file.
 - It assumes that a power cut leaves each 512-byte sector old or new. A disk that garbles one while
   a writer is opening the store can lose the latest transaction.
+- `run` holds the store from its first input. So a command that feeds it has to be done with that
+  store by then, or each may wait for the other forever.
 - After a failed flush, `get` may show a commit that a power cut then undoes. Any `run` or `put`
   settles it.
