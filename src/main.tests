@@ -252,3 +252,39 @@ test "whatever size a store has become, just its whole versions are listed and s
     }
   })
 }
+
+// The first format's bytes after `create db --pages 3 --page-size 43 --slots 2` and
+// `put db -t 0=ann:333 -t 1=bo:134`.
+fn first_format_store() -> List<u8> {
+  var bytes = List.filled(7168, u8(0))
+  for (at, numbers, text) in [
+    (8, [u64(0x2547_7f4b_1057_331e), 3, 43, 2, 0, 0, 0], ""),
+    (4608, [0x1e57_1b7e_5e14_4605, 0, 1, 1, 1, 2, 7], "ann:333"),
+    (5632, [0x3328_6527_0871_2841, 1, 1, 0, 1, 2, 6], "bo:134"),
+  ] {
+    for i, number in numbers { bytes.store_le64(at + 8 * i, number) }
+    bytes[at + 56..at + 56 + text.size].copy_from(text)
+  }
+
+  bytes[..8].copy_from("RINGSTO1")
+  bytes
+}
+
+test "a store in the first format opens and takes commits" with scenarios {
+  scenarios.run(main, autostart: false, () => {
+    scenarios.write_file("db", first_format_store())
+    expect run_command("run db", input: "get 0\nget 2\nput 2 cy:5\nput 0 ann:1\ncommit\n")
+      == printed("ann:333\n\ncommitted\n")
+    expect run_command("run db", input: "get 0\nget 1\nget 2\n") == printed("ann:1\nbo:134\ncy:5\n")
+  })
+}
+
+test "a store in the first format is wiped with zeros, and keeps its header" with scenarios {
+  scenarios.run(main, autostart: false, () => {
+    scenarios.write_file("db", first_format_store())
+    flip_byte(6656)
+    expect run_command("inspect db").stdout.contains("page 2 slot 1 at byte 6656: torn")
+    expect run_command("run db") == printed("")
+    expect store_bytes() == first_format_store()
+  })
+}
