@@ -288,3 +288,60 @@ test "a store in the first format is wiped with zeros, and keeps its header" wit
     expect store_bytes() == first_format_store()
   })
 }
+
+const damaged = failed(3, "the store is damaged: a committed version is missing")
+
+fn fill_bytes(at: Size, size: Size, byte: u8) {
+  var bytes = store_bytes()
+  bytes[at..at + size].fill(byte)
+  scenarios.write_file("db", bytes)
+}
+
+fn succeed(command: Str) { expect run_command(command) == printed("") }
+
+test "a store whose slots are all zeroed isn't taken for a new one" with scenarios {
+  scenarios.run(main, autostart: false, () => {
+    succeed("create db --pages 8")
+    for n in 1..=5 { succeed("put db -t 0=a{n} -t {n}=b{n}") }
+    fill_bytes(4096, store_bytes().size - 4096, 0)
+    expect run_command("get db 0") == damaged
+  })
+}
+
+test "zeroing the pages that the latest commits wrote is damage, and the rest can be salvaged"
+    with scenarios {
+  scenarios.run(main, autostart: false, () => {
+    succeed("create db --pages 8 --page-size 400")
+    succeed("put db -t 7=other")
+    for n in 1..=7 { succeed("put db -t 0=a{n} -t 1=b{n}") }
+    fill_bytes(4096, 4096, 0)
+    expect run_command("get db 0") == damaged
+    expect run_command("salvage db 7 1") == printed("other")
+  })
+}
+
+fn with_two_slots(puts: Size, scene: fn()) {
+  scenarios.run(main, autostart: false, () => {
+    succeed("create db --pages 2 --slots 2 --page-size 400")
+    succeed("put db -t 1=other")
+    for n in 1..=puts { succeed("put db -t 0=a{n}") }
+    scene()
+  })
+}
+
+test "a page with one slot torn and the other zeroed isn't taken for unwritten" with scenarios {
+  with_two_slots(puts: 5, () => {
+    flip_byte(4668)
+    fill_bytes(4096, 512, 0)
+    expect run_command("get db 0") == damaged
+  })
+}
+
+test "nor is it if a writer opened the store in between" with scenarios {
+  with_two_slots(puts: 4, () => {
+    fill_bytes(4096, 512, 0)
+    succeed("run db")
+    flip_byte(4668)
+    expect run_command("get db 0") == damaged
+  })
+}
