@@ -205,3 +205,22 @@ pub proof fn a_version_reads_back(shape: Layout, label: Label, contents: List<u8
     and found.label == label
     and found.contents == contents
 }
+
+// A failing disk leaves zeros, so they mustn't pass for an empty slot.
+pub proof fn zeros_never_empty_a_slot(
+  shape: Layout,
+  page: Size,
+  slot: Size,
+  before: [u8],
+  after: [u8],
+) {
+  require after.size == before.size, every i, byte in after { byte == before[i] or byte == 0 }
+
+  // Whichever bytes are zeroed, a slot that reads as empty was so before.
+  claim if shape.classify(page, slot, after) is :blank | :vacated {
+    shape.classify(page, slot, before) == shape.classify(page, slot, after)
+  }
+
+  // If all of them are, it reads as torn, whatever it held.
+  claim if after.all(byte => byte == 0) { shape.classify(page, slot, after) is :torn }
+}
