@@ -8,10 +8,6 @@
 - **Should damage to the latest transaction be reported?** Without a commit record it can't be told
   from a crash, so it's rolled back whole. So is a run of latest transactions that are all damaged,
   if what's left of them could be from one crash.
-- **Should `create` mark every slot as unwritten?** Zeros stand for that now. So if the latest
-  transactions wrote just one page, zeroing its slots can undo any number of them. With two slots, a
-  crash and one zeroed slot can do it, until a wipe's mark reaches the disk. A mark from `create`
-  would change the file format, so there's none.
 - **Is it right to refuse a store when a page's two oldest slots are both torn?** They may have held
   two old versions or two new commits, and there's no telling which. It's reported as damage, by
   rule 5, though the page may be fine. The alternative is to risk showing an old version.
@@ -26,8 +22,8 @@
 - **Should `salvage` work without a header, or past a sector that can't be read?** It does neither.
   The first needs the layout as options. The second could reveal a sound store's unfinished writes.
 
-Damage that looks like a crash, and zeros, are the only exceptions to rules 2 and 5 on a disk that's
-as README.md assumes.
+Damage that looks like a crash, and zeros in an older store, are the only exceptions to rules 2 and 5
+on a disk that's as README.md assumes.
 
 ## Rules that must always hold
 1. A transaction that is missing any of its writes stays invisible, through all later commits and
@@ -50,6 +46,9 @@ as README.md assumes.
   turn. `run` holds the store from its first input until its input ends.
 - `create` replaces only an empty file, and may leave one if it fails. The other commands take an
   empty file for a missing one.
+- A store keeps the format that it was made in. A program from before `RINGSTO2` refuses a new store
+  as having no header.
+- Noise or zeros in the first slot of an unwritten page are damage, since it may have been written.
 - A wipe leaves a mark in a written page's slot, so that the page can't later pass for unwritten.
   `inspect` doesn't list such a slot.
 - An earlier version that's damaged is just no longer kept, since a crash can destroy one too. The

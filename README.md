@@ -44,6 +44,8 @@ A crash leaves writes of just one transaction, and tears at most one slot of a p
 **damaged** if the unfinished versions can't all be from the transaction that came next, if a page's
 next two slots may both have held commits, or if a version that's shown counts one that's missing.
 
+`create` marks every slot as unwritten, so a zeroed slot is torn, just like one that's full of noise.
+
 A write takes its page's oldest slot, which no decision depends on. Before its first commit, a
 writer wipes what's left of any unfinished transaction, writes the latest commit again in case its
 flush had failed, and flushes. So a lone `put` costs two flushes, and N commits in a `run` cost
@@ -81,6 +83,8 @@ the model of the slots in src/guarantees.stet.
 
 **The reads.** What these say of the file assumes that it doesn't change during the call.
 - A header reads back as it was written, and so do a slot's label and contents.
+- In a store that's made now, a slot of zeros reads as torn, and zeroing some of a slot's bytes
+  never makes it read as empty.
 - A scan reports what each slot of the file holds, and an opened store starts from the versions that
   recovery finds in that scan. Opening a store to read writes nothing.
 - A read returns the contents of the page and version that were asked for, and refuses any version
@@ -105,9 +109,10 @@ the model of the slots in src/guarantees.stet.
   not on the disk. The tests use a simulated disk with kills, power cuts, torn writes and failed
   flushes, during recovery too, and they kill the built program.
 - That one lost slot is reported or undoes just the latest transaction, even after crashes and
-  wipes, apart from the case of zeros below. The proof allows a longer rollback.
-- That damage which leaves noise, and not zeros or old versions, never silently puts a page back by
-  more than one version.
+  wipes, apart from zeros in an older store. The proof allows a longer rollback.
+- That damage which leaves noise, and not old versions, never silently puts a page back by more than
+  one version, and that in a new store every command answers the same for zeros as for noise.
+- That older stores still open and take commits.
 - That the locks make commands take turns.
 - That `create` makes a file of blank slots, whole or not at all, and replaces no store.
 - That the store's name is on the disk before its first commit.
@@ -117,9 +122,11 @@ the model of the slots in src/guarantees.stet.
 ## What it can't promise
 - Damage to the latest transaction looks just like a crash, so that one is rolled back whole. So is a run
   of latest transactions that are all damaged, if what's left of them could be from one crash.
-- Zeros look like slots that were never written. So a page whose newest slots are zeroed goes back
-  to an earlier version, or to being unwritten, unless another page's version gives that away. With
-  two slots, a crash and one zeroed slot can empty a page, so keep the default of three.
+- Older stores, whose files start with `RINGSTO1` and not `RINGSTO2`, have no marks from `create`.
+  There zeros look like slots that were never written. So a page whose newest slots are zeroed goes
+  back to an earlier version, or to being unwritten, unless another page's version gives that away.
+  With two slots, a crash and one zeroed slot can empty a page. To be rid of that, copy the pages
+  into a new store.
 - `inspect` and `salvage` need an intact header, and a disk that can read the whole file.
 - It assumes that a power cut leaves each 512-byte sector old or new. A disk that garbles one while
   a writer is opening the store can lose the latest transaction.

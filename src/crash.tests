@@ -3,7 +3,7 @@
 import io
 import random
 import system { FakeDisk }
-import ./layout { Layout, PageSize }
+import ./layout { Format, Layout, PageSize }
 import ./recovery { Damaged }
 import ./slot_file
 import ./store { InDoubt, Reader, Transaction }
@@ -58,9 +58,10 @@ fn run_writer(edit model: Model, edit rng: random.Rng) {
   }
 }
 
-// Makes a store, and checks what it shows as that many writers run on a failing disk.
+// Makes a store of each format, and checks what it shows as that many writers meet a failing disk.
 fn run_history(edit rng: random.Rng, page_size: PageSize, writers: Size) -> Model {
-  slot_file.create("db", Layout { page_count, page_size, slot_count: 2 + rng.below(2) })
+  format = each(Format.all)
+  slot_file.create("db", Layout { page_count, page_size, slot_count: 2 + rng.below(2), format })
   empty = List.filled(page_count, List<u8>())
   var model = Model { certain: empty, previous: empty }
   for _ in 0..writers {

@@ -1,12 +1,13 @@
 // The bytes of a store's file: a header that's written once, and then each page's slots in order.
 // Every number has 64 bits, lowest byte first.
 //
-//   header  "RINGSTO1", checksum, page count, page size, slots per page, zeros up to 4,096 bytes
+//   header  the format's magic, checksum, page count, page size, slots per page, the format's
+//           number, zeros up to 4,096 bytes
 //   slot    checksum, page, version, next page, next version, total, size, that many bytes of
 //           contents, zeros up to the slot's size
 //
-// A checksum is the XXH64 of the rest of its header or slot. A slot's seven numbers are its label,
-// and the slot is blank if they're all 0. A wipe fills a label with one of the marks below.
+// A checksum is the XXH64 of the rest of its header or slot. A slot's seven numbers are its label.
+// `create` and wipes fill a label with one of the marks below.
 import xxh
 import ./recovery { Slot, slot_for }
 import ./rings { Label, Link }
@@ -14,15 +15,23 @@ import ./rings { Label, Link }
 pub const header_size = 4096
 pub const label_size = 56
 const sector_size = 512
-const magic = "RINGSTO1"
+const magic_size = 8
 
 pub table Mark | byte: u8 {
-  blank        | 0
+  zeros        | 0
+  unwritten    | 0xfd
   vacated      | 0xfe
   spoiled      | 0xff
 }
 
 pub fn Mark.bytes(self) -> [u8; label_size] { [@byte; label_size] }
+
+// The formats differ only in the mark that makes a slot blank. Stores are now made `marked`, since
+// damage can leave zeros. The checksum doesn't cover the magic, so the number has to agree with it.
+pub table Format | magic: Str | number: Size | blank: Mark {
+  unmarked       | "RINGSTO1" | 0            | :zeros
+  marked         | "RINGSTO2" | 1            | :unwritten
+}
 
 // These limits keep every offset in a file below 2^62.
 pub const max_page_size = 1 << 24
@@ -32,7 +41,12 @@ pub type PageSize = Int where 1 <= it <= max_page_size
 // A page needs two slots, to keep its committed version while the next is written.
 pub type SlotCount = Int where 2 <= it <= 32
 
-pub data Layout { page_count: PageCount, page_size: PageSize, slot_count: SlotCount }
+pub data Layout {
+  page_count: PageCount,
+  page_size: PageSize,
+  slot_count: SlotCount,
+  format: Format = :marked,
+}
 
 // No two slots share a sector.
 pub fn Layout.slot_size(self) -> Size { (label_size + @page_size).round_up(sector_size) }
@@ -98,16 +112,19 @@ fn is_sealed(bytes: [u8]) -> Bool { bytes.size >= 8 and bytes.le64(0) == xxh.xxh
 fn number_at(bytes: [u8], index: u8) -> Size? { Size.of(try bytes.le64(8 + 8 * Int(index))) }
 
 pub fn Layout.encode_header(self) -> List<u8> {
-  concat([magic, sealed([@page_count, @page_size, @slot_count], [], header_size - magic.size)])
+  numbers: [Size; 4] = [@page_count, @page_size, @slot_count, @format.number]
+  concat([@format.magic, sealed(numbers, [], header_size - magic_size)])
 }
 
 pub fn decode_header(header: [u8]) -> Layout? {
-  bytes = try header.strip_prefix(magic)
-  if not is_sealed(bytes) { return none }
+  format = try Format.all.first_where(each => header.starts_with(each.magic))
+  bytes = header[magic_size..]
+  if not is_sealed(bytes) or number_at(bytes, 3) != format.number { return none }
   Layout {
     page_count: try PageCount.of(try number_at(bytes, 0)),
     page_size: try PageSize.of(try number_at(bytes, 1)),
     slot_count: try SlotCount.of(try number_at(bytes, 2)),
+    format,
   }
 }
 
@@ -154,6 +171,14 @@ pub fn Layout.encode_slot(self, label: Label, contents: [u8]) -> List<u8> {
   )
 }
 
+// What `create` puts in every slot.
+pub fn Layout.blank_slot(self) -> List<u8> {
+  claim result.size == @slot_size()
+  claim every page: Size, slot: Size { @classify(page, slot, result) is :blank }
+
+  concat([@format.blank.bytes(), List.filled(@slot_size() - label_size, u8(0))])
+}
+
 // One version of a page, whose contents are borrowed from its slot.
 pub data Version { label: Label, contents: [u8] }
 
@@ -188,11 +213,11 @@ pub fn Layout.classify(self, page: Size, slot: Size, bytes: [u8]) -> Slot {
     result is not :intact(_)
   }
 
-  claim (result is :blank) == bytes.starts_with(Mark.blank.bytes())
+  claim (result is :blank) == bytes.starts_with(@format.blank.bytes())
   claim (result is :vacated) == bytes.starts_with(Mark.vacated.bytes())
   claim if bytes.starts_with(Mark.spoiled.bytes()) { result is :torn }
 
-  if bytes.starts_with(Mark.blank.bytes()) { return :blank }
+  if bytes.starts_with(@format.blank.bytes()) { return :blank }
   if bytes.starts_with(Mark.vacated.bytes()) { return :vacated }
   if @decode_slot(page, slot, bytes) is some(version) { :intact(version.label) } else { :torn }
 }
@@ -214,6 +239,7 @@ pub proof fn zeros_never_empty_a_slot(
   before: [u8],
   after: [u8],
 ) {
+  require shape.format is :marked
   require after.size == before.size, every i, byte in after { byte == before[i] or byte == 0 }
 
   // Whichever bytes are zeroed, a slot that reads as empty was so before.

@@ -50,6 +50,16 @@ test "a version that was written to the wrong place is torn" {
   expect small.classify(1, 1, bytes) == :torn and small.classify(2, 0, bytes) == :torn
 }
 
-test "a slot with no label is blank, whatever follows" {
-  expect small.classify(0, 0, concat([List.filled(56, u8(0)), "left over"])) == :blank
+test "a slot with its own format's mark is blank, whatever follows" {
+  (format, own, other) = each<(Format, u8, u8)>((:unmarked, 0, 0xfd), (:marked, 0xfd, 0))
+  shape = Layout { ..small, format }
+  expect shape.classify(0, 0, concat([List.filled(56, own), "left over"])) == :blank
+  expect shape.classify(0, 0, concat([List.filled(56, other), "left over"])) == :torn
+}
+
+test "a header can't be damaged into the other format's" {
+  (format, other) = each((Format.unmarked, Format.marked), (Format.marked, Format.unmarked))
+  var header = Layout { ..small, format }.encode_header()
+  header[..8].copy_from(other.magic)
+  expect decode_header(header) is none
 }

@@ -54,6 +54,8 @@ Put is cli.Cli {
 data RepeatedPage { page: Size }
 
 fn Create.layout(self) -> Layout {
+  claim result.format is :marked
+
   Layout { page_count: @pages, page_size: @page_size, slot_count: @slots }
 }
 

@@ -115,6 +115,7 @@ test "a page whose every slot is torn isn't taken for an unwritten one" {
   expect recover(world.pages) fails Damaged {}
 }
 
+// Zeros make a slot blank only in the unmarked format. In the marked one they make it torn.
 test "zeroing a page's only version looks like a crash in its first write, until a wipe" {
   var world = World(1, 2)
   for fate in [Fate.lands, :lands, :tears] { world.attempt([(0, fate)]) }
@@ -122,7 +123,7 @@ test "zeroing a page's only version looks like a crash in its first write, until
   wiped.wipe()
   world.pages[0][0] = :blank
   wiped.pages[0][0] = :blank
-  expect world.pages == [[:blank, :torn]]  // See the open questions in NOTES.md.
+  expect world.pages == [[:blank, :torn]]  // See README.md's limit on older stores.
   expect recover(wiped.pages) fails Damaged {}
 }
 

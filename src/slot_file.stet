@@ -27,12 +27,14 @@ pub fn create(path: Path, shape: Layout) {
     fail io.error(path, :full)
   }
 
-  // The zeros are really written, so that a commit never has to find room on the disk.
-  zeros = List.filled(min(chunk_size, shape.file_size()), u8(0))
+  // Every byte is really written, so that a commit never has to find room on the disk.
+  blank = shape.blank_slot()
+  var chunk = List<u8>()
+  while chunk.size < min(chunk_size, shape.file_size()) { chunk.extend(blank) }
   io.save_with(path, add => {
     add(shape.encode_header())
-    for at in header_size..shape.file_size() by chunk_size {
-      add(zeros.first_items(shape.file_size() - at))
+    for at in header_size..shape.file_size() by chunk.size {
+      add(chunk.first_items(shape.file_size() - at))
     }
   })
 }
@@ -178,7 +180,7 @@ pub spec fn puts(shape: Layout, at: Int, bytes: List<u8>, place: Place, value: S
   if place.page >= shape.page_count or place.slot >= shape.slot_count { return false }
   if at != shape.offset(place.page, place.slot) { return false }
   match value {
-    :blank => bytes == Mark.blank.bytes()
+    :blank => bytes == shape.format.blank.bytes()
     :vacated => bytes == Mark.vacated.bytes()
     :torn => bytes == Mark.spoiled.bytes()
     :intact(_) =>
@@ -239,7 +241,12 @@ pub fn SlotFile.blank(self, place: Place, committed: Size) {
 
   claim if succeeds { is_one_write() }
 
-  mark: Mark = if recovery.wiped_slot(committed) is :blank { :blank } else { :vacated }
+  mark: Mark = if recovery.wiped_slot(committed) is :blank {
+    @layout.format.blank
+  } else {
+    :vacated
+  }
+
   @file.write_at(@layout.offset(place.page, place.slot), mark.bytes())
 }
 

@@ -15,6 +15,12 @@ test "a new file has only blank slots" {
   expect slots.layout == small and slots.scan() == [[:blank, :blank], [:blank, :blank]]
 }
 
+test "so has one that takes several writes, whose slots don't divide them evenly" {
+  (page_count, page_size) = each((1000, 1400), (2, 1_500_000))
+  create("db", Layout { page_count, page_size, slot_count: 3 })
+  expect open_to_read("db").scan().all(slots => slots == [:blank, :blank, :blank])
+}
+
 test "a file is replaced only if it's empty" {
   Fs.files["empty"] = []
   create("empty", small)
