@@ -154,6 +154,21 @@ test "a session that has had no input yet doesn't lock out the command that feed
   })
 }
 
+test "the script that feeds a session can read the store between its puts" with scenarios {
+  with_store(() => {
+    process = start_command("run db")
+    process.type_text("put 0 new\n")
+    expect process.wait_for_exit(1s) is none
+
+    feeder = start_command("get db 0")
+    expect feeder.wait_for_exit(1s) == 0
+    process.type_text("put 1 {feeder.stdout()}\ncommit\n")
+    process.close_input()
+    expect process.wait_for_exit(1s) == 0 and process.stdout() == "committed\n"
+    expect every_page.map(get => run_command(get).stdout) == ["new", "ann", ""]
+  })
+}
+
 test "no other command gets between a session's read and its commit" with scenarios {
   with_store(
     () => check_concurrent(

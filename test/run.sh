@@ -35,6 +35,12 @@ cmp odd out
 expect_exit 0 "$PROGRAM" get db 1
 cmp noise out
 
+# Nor does `run` wait for the script that feeds it. The sleep lets it read the first line.
+"$PROGRAM" put db -t 0=hello
+{ echo 'put 0 new'; sleep 0.2; echo "put 1 $("$PROGRAM" get db 0)"; echo commit; } |
+  expect_exit 0 timeout 20 "$PROGRAM" run db
+[ "$(cat out) $("$PROGRAM" get db 0) $("$PROGRAM" get db 1)" = 'committed new hello' ]
+
 # A store can be made and written through a link into another folder.
 mkdir far
 ln -s far/db link
