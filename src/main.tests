@@ -169,6 +169,101 @@ test "the script that feeds a session can read the store between its puts" with 
   })
 }
 
+// Page 3 doesn't exist, and a long text is a byte too long for a page.
+type AnyPage = Int where 0 <= it <= 3
+type Line = put(AnyPage, is_long: Bool) | get(AnyPage) | commit | abort | empty | nonsense
+type Lines = List<Line> where it.size <= 10
+
+fn Line.spelled(self, number: Int) -> Text {
+  match self {
+    :put(page, is_long) => "put {page} {"{number}".pad_end(if is_long { 601 } else { 600 }, '.')}"
+    :get(page) => "get {page}"
+    :commit => "commit"
+    :abort => "abort"
+    :empty => ""
+    :nonsense => "get it"
+  }
+}
+
+fn input_of(lines: [Line]) -> Text {
+  List.filled_by(lines.size, i => "{lines[i].spelled(i + 1)}\n").join("")
+}
+
+// A plain model of `run` on the store above, which answers each line as soon as it's read.
+fn model_run(lines: [Line], edit pages: List<Text>) -> CommandResult {
+  var pending = Map<Int, Text>(), stdout = ""
+  for i, line in lines {
+    refusal: Text? = match line {
+      :put(3, _) | :get(3) => "there's no page 3: the pages are 0 to 2"
+      :put(page, true) => "page {page} can't hold more than 600 bytes"
+      :nonsense => "expected put PAGE TEXT (with % written as %25), get PAGE, commit or abort"
+      else => none
+    }
+
+    if refusal is some(reason) {
+      return CommandResult { ..failed(1, "line {i + 1}: {reason}"), stdout }
+    }
+
+    match line {
+      :put(page, _) => pending[page] = "{i + 1}".pad_end(600, '.')
+      :get(page) => stdout.add("{pending.get(page) else pages[page]}\n")
+      :commit => {
+        for page, text in pending { pages[page] = text }
+        stdout.add("committed\n")
+        pending.clear()
+      }
+      :abort => pending.clear()
+      :empty | :nonsense => {}
+    }
+  }
+
+  if pending.is_empty() { return printed(stdout) }
+  reason = "the input ended before the last writes were committed"
+  CommandResult { ..failed(1, "line {lines.size}: {reason}"), stdout }
+}
+
+test "a session answers as a plain model does, and settles the store whatever its input" (
+  lines: Lines,
+) with scenarios {
+  with_store(() => {
+    flip_byte(9216)
+    var pages: List<Text> = ["ann", "bo", ""]
+    expect run_command("run db", input: input_of(lines)) == model_run(lines, edit pages)
+    expect every_page.map(get => run_command(get).stdout) == pages
+    expect not run_command("inspect db").stdout.contains("torn")
+  })
+}
+
+test "a missing or damaged store is reported ahead of anything in a session's input" (lines: Lines)
+    with scenarios {
+  with_store(() => {
+    fill_bytes(4096, 2048, 'x')
+    expect run_command("run db", input: input_of(lines)) == damaged
+    expect run_command("run gone", input: input_of(lines))
+      == failed(1, "\"gone\": no such file or folder")
+  })
+}
+
+test "a session keeps others waiting from its first get or commit to its end, and never before" (
+  lines: Lines,
+) with scenarios {
+  with_store(() => {
+    process = start_command("run db")
+    var has_asked = false
+    for i, line in lines {
+      // Half a line counts for nothing.
+      for piece in [line.spelled(i + 1), "\n"] {
+        process.type_text(piece)
+        if piece == "\n" and line is :get(_) | :commit { has_asked = true }
+        is_running = process.wait_for_exit(1s) is none
+        other = start_command(if i % 2 == 0 { "get db 0" } else { "put db -t 2=other" })
+        expect other.wait_for_exit(1s) == if has_asked and is_running { none } else { 0 }
+        if not is_running { return }
+      }
+    }
+  })
+}
+
 test "no other command gets between a session's read and its commit" with scenarios {
   with_store(
     () => check_concurrent(

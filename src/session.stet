@@ -61,6 +61,15 @@ fn answer(request: Request, edit writer: Writer, edit pending: Transaction) {
 }
 
 pub fn run(path: Path) {
+  // Whoever feeds it may be using the store. So it takes the lock only for a `get` or a `commit`,
+  // or once there's nothing more that it could run.
+  claim before store.open_to_write(_) {
+    parse returned some(:get(_) | :commit)
+      or parse returned none
+      or io.Reader.read_line returned none
+      or io.Reader.read_line failed _
+  }
+
   // The input may be piped from a `get` on this store, so wait for some before taking the lock.
   var input = io.stdin()
   _ = input.fill(1)

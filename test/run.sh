@@ -41,6 +41,15 @@ cmp noise out
   expect_exit 0 timeout 20 "$PROGRAM" run db
 [ "$(cat out) $("$PROGRAM" get db 0) $("$PROGRAM" get db 1)" = 'committed new hello' ]
 
+# A bad line is refused even if the feeder holds the store, and has more to say than a pipe holds.
+"$PROGRAM" put db -f 2=noise
+yes 'get 2' | head -n 1000 | "$PROGRAM" run db 2> /dev/null |
+  expect_exit 1 timeout 20 "$PROGRAM" run db
+expect_text err 'line 1: expected put'
+
+# It's also refused if the input never ends.
+yes nonsense | expect_exit 1 timeout 20 "$PROGRAM" run db
+
 # A store can be made and written through a link into another folder.
 mkdir far
 ln -s far/db link
