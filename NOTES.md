@@ -16,9 +16,6 @@
   one that was reported. Reading past the cache would avoid both, at the cost of slower openings.
 - **May `get` show a commit whose flush failed?** It does, and a power cut can then undo what was
   seen. Preventing that would have a reader write to the store, or read past the cache.
-- **Should `run` wait for its first `get` or `commit` to take the lock?** It takes it at its first
-  input, so `{ printf 'put 1 '; ringstore get db 0; …; } | ringstore run db` can wait forever.
-  Taking it later would refuse a bad `put` only then, and a long `run | run` would still hang.
 - **Should `salvage` work without a header, or past a sector that can't be read?** It does neither.
   The first needs the layout as options. The second could reveal a sound store's unfinished writes.
 
@@ -43,7 +40,11 @@ on a disk that's as README.md assumes.
 - `run` stops at its first bad line, and fails if its input ends with writes that weren't committed.
   Its earlier commits stand.
 - Readers share the store, and a writer has it alone. A command waits as long as it takes for its
-  turn. `run` holds the store from its first input until its input ends.
+  turn.
+- `run` keeps nobody waiting before its first `get` or `commit`. If its input ends first, or has a
+  line that it can't parse, it takes its turn then, to check and settle the store.
+- A `put` that comes before that turn is refused only then, but by its own line number, even if it
+  was replaced or aborted. A missing or damaged store is reported ahead of any bad line.
 - `create` replaces only an empty file, and may leave one if it fails. The other commands take an
   empty file for a missing one.
 - A store keeps the format that it was made in. A program from before `RINGSTO2` refuses a new store

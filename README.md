@@ -92,6 +92,8 @@ the model of the slots in src/guarantees.stet.
   can't be read.
 - A store is locked before it's scanned, a writer's lock isn't shared, and the command never unlocks
   a file that it has open.
+- `run` opens the store only after a `get` or a `commit`, a line that it can't parse, or the end of
+  its input, which includes failing to read it.
 
 ## Where the proofs stop
 - They assume that a torn or damaged slot fails its checksum. That's checked on every read, and is
@@ -113,7 +115,8 @@ the model of the slots in src/guarantees.stet.
 - That damage which leaves noise, and not old versions, never silently puts a page back by more than
   one version, and that in a new store every command answers the same for zeros as for noise.
 - That older stores still open and take commits.
-- That the locks make commands take turns.
+- That the locks make commands take turns, and that `run` doesn't hold up its feeder while it waits
+  to report a line that it can't parse.
 - That `create` makes a file of blank slots, whole or not at all, and replaces no store.
 - That the store's name is on the disk before its first commit.
 - How the command reads its arguments and input, what it prints, and its exit codes. That includes
@@ -130,7 +133,7 @@ the model of the slots in src/guarantees.stet.
 - `inspect` and `salvage` need an intact header, and a disk that can read the whole file.
 - It assumes that a power cut leaves each 512-byte sector old or new. A disk that garbles one while
   a writer is opening the store can lose the latest transaction.
-- `run` holds the store from its first input. So a command that feeds it has to be done with that
-  store by then, or each may wait for the other forever.
+- `run` holds the store from its first `get` or `commit` until its input ends. So a command that
+  feeds it has to be done with that store by then, or each may wait for the other forever.
 - After a failed flush, `get` may show a commit that a power cut then undoes. Any `run` or `put`
   settles it.

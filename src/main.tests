@@ -234,6 +234,33 @@ test "a session answers as a plain model does, and settles the store whatever it
   })
 }
 
+test "a bad put is reported by its own line, even if it's replaced or aborted" with scenarios {
+  scenarios.run(main, autostart: false, files: [("note", "not a store\n")], () => {
+    expect run_command("create db --pages 2 --page-size 4") == printed("")
+    expect run_command("run db", input: "put 0 a\nabort\nput 1 b\nget 1\nget 0\ncommit\n")
+      == printed("b\n\ncommitted\n")
+    expect run_command("run db", input: "put 0 a\nput 9 b\nabort\nput 1 c\ncommit\n")
+      == failed(1, "line 2: there's no page 9: the pages are 0 to 1")
+    expect run_command("run db", input: "put 0 toolong\nput 0 ok\nnonsense\ncommit\n")
+      == failed(1, "line 1: page 0 can't hold more than 4 bytes")
+    expect run_command("inspect db") == printed("""
+      pages: 2, page size: 4, slots: 3
+      page 1 slot 1 at byte 6144: version 1 -> page 1 version 1, committed, ring closed
+
+      """)
+    expect run_command("run note", input: "put 0 a\nabort\n")
+      == failed(3, "the file isn't a store, or its header is damaged")
+  })
+}
+
+test "a line that makes no sense is refused without waiting for more input" with scenarios {
+  with_store(() => {
+    process = start_command("run db")
+    process.type_text("put 0 x\nget it\n")
+    expect process.wait_for_exit(1s) == 1
+  })
+}
+
 test "a missing or damaged store is reported ahead of anything in a session's input" (lines: Lines)
     with scenarios {
   with_store(() => {
@@ -262,6 +289,19 @@ test "a session keeps others waiting from its first get or commit to its end, an
       }
     }
   })
+}
+
+test "a session whose puts come before its turn still acts as one step" with scenarios {
+  other = each("run db", "put db -t 0=c -t 1=c", "get db 0")
+  with_store(
+    () => check_concurrent(
+      "run db",
+      other,
+      reads: every_page,
+      first_input: "put 0 a\nget 1\ncommit\n",
+      second_input: "put 1 b\nget 0\ncommit\n",
+    )
+  )
 }
 
 test "no other command gets between a session's read and its commit" with scenarios {

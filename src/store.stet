@@ -270,11 +270,11 @@ pub fn Reader.read_version(self, page: Size, version: Size) -> List<u8> {
   fail Refusal.version_not_kept(page, version)
 }
 
-// Fails if a commit would refuse this write.
-pub fn Writer.check_write(self, page: Size, contents: [u8]) {
+// Fails if a commit would refuse to write this many bytes to this page.
+pub fn Writer.check_write(self, page: Size, size: Size) {
   shape = @reader.layout()
   if page >= shape.page_count { fail Refusal.no_such_page(page, shape.page_count) }
-  if contents.size > shape.page_size { fail Refusal.too_large(page, shape.page_size) }
+  if size > shape.page_size { fail Refusal.too_large(page, shape.page_size) }
 }
 
 // Makes all of the transaction durable. After InDoubt, the store has to be opened again.
@@ -335,7 +335,7 @@ pub fn Writer.commit(edit self, transaction: Transaction) fails Refusal | InDoub
   claim if old @is_in_doubt { @is_in_doubt and io.File.write_at never called }
 
   if @is_in_doubt { fail Refusal.must_reopen }
-  for page, contents in transaction { @check_write(page, contents) }
+  for page, contents in transaction { @check_write(page, contents.size) }
   if transaction.is_empty() { return }
 
   pages = transaction.keys()
