@@ -1,37 +1,24 @@
 # Notes
 
 ## Open questions
-- **Does "one flush" cover opening the store?** It's taken to mean each commit on an open store.
-  Opening costs one flush of its own, since a writer that was killed may have left a ring that is
-  closed in memory and not on the disk. Sparing that flush would take a mark that says "the last
-  commit was flushed", which is a commit record in all but name.
-- **Should damage to the latest transaction be reported?** Without a commit record it can't be told
-  from a crash, so it's rolled back whole. So is a run of latest transactions that are all damaged,
-  if what's left of them could be from one crash.
-- **Is it right to refuse a store when a page's two oldest slots are both torn?** They may have held
-  two old versions or two new commits, and there's no telling which. It's reported as damage, by
-  rule 5, though the page may be fine. The alternative is to risk showing an old version.
-- **Should every writer write the latest commit again as it opens?** That saves a commit whose flush
-  had failed. But on a disk that garbles the sector it's writing when the power fails, it can lose
-  one that was reported. Reading past the cache would avoid both, at the cost of slower openings.
-- **May `get` show a commit whose flush failed?** It does, and a power cut can then undo what was
-  seen. Preventing that would have a reader write to the store, or read past the cache.
-- **Should `salvage` work without a header, or past a sector that can't be read?** It does neither.
-  The first needs the layout as options. The second could reveal a sound store's unfinished writes.
-
-Damage that looks like a crash, and zeros in an older store, are the only exceptions to rules 2 and 5
-on a disk that's as README.md assumes.
+None.
 
 ## Rules that must always hold
 1. A transaction that is missing any of its writes stays invisible, through all later commits and
-   restarts.
+   restarts. The one exception is `salvage`, which prints any intact version from a damaged store.
 2. A commit that I was told succeeded is never lost, and never rejected because another member of
    its ring was overwritten.
 3. A slot is reused only when no recovery decision still depends on it.
-4. A commit costs one write for each page and one flush. There's no journal and no commit record.
+4. A commit costs one write for each page and one flush, and opening the store may cost a flush of
+   its own. There's no journal and no commit record.
 5. I read the bytes that I committed, or I'm told that the store is damaged. I never see part of a
    transaction.
 6. Commands that run at the same time act as if they ran one after another.
+7. A crash is never taken for damage.
+8. In a store that's made now, a zeroed slot counts just as one that's overwritten with noise.
+
+Damage that looks just like a crash, and zeros in an older store, are the only exceptions to rules 2
+and 5 on a disk that's as README.md assumes.
 
 ## Other rules
 - Pages are numbered from 0. One that has never been written is empty, and is at version 0.
@@ -53,6 +40,6 @@ on a disk that's as README.md assumes.
 - A wipe leaves a mark in a written page's slot, so that the page can't later pass for unwritten.
   `inspect` doesn't list such a slot.
 - An earlier version that's damaged is just no longer kept, since a crash can destroy one too. The
-  exception is a page's two oldest slots together, as above.
+  exception is a page's two oldest slots together, which README.md has among its limits.
 - `get`, `put` and `run` refuse a damaged store and leave it as it is. `salvage` refuses a sound one.
 - A file of the wrong size is damaged. `inspect` and `salvage` use the slots that it has whole.

@@ -123,16 +123,19 @@ the model of the slots in src/guarantees.stet.
   `inspect` and `salvage`.
 
 ## What it can't promise
+These limits are decided, and aren't open questions.
 - Damage to the latest transaction looks just like a crash, so that one is rolled back whole. So is a run
   of latest transactions that are all damaged, if what's left of them could be from one crash.
+- A page whose two oldest slots are both torn is reported as damage, though it may be fine. There's no
+  telling whether they held two old versions or two new commits.
 - Older stores, whose files start with `RINGSTO1` and not `RINGSTO2`, have no marks from `create`.
   There zeros look like slots that were never written. So a page whose newest slots are zeroed goes
   back to an earlier version, or to being unwritten, unless another page's version gives that away.
   With two slots, a crash and one zeroed slot can empty a page. To be rid of that, copy the pages
   into a new store.
 - `inspect` and `salvage` need an intact header, and a disk that can read the whole file.
-- It assumes that a power cut leaves each 512-byte sector old or new. A disk that garbles one while
-  a writer is opening the store can lose the latest transaction.
+- It assumes that a power cut leaves each 512-byte sector old or new. A writer writes the latest
+  commit again as it opens, so a disk that garbles a sector just then can lose that transaction.
 - `run` holds the store from its first `get` or `commit` until its input ends. So a command that
   feeds it has to be done with that store by then, or each may wait for the other forever.
 - After a failed flush, `get` may show a commit that a power cut then undoes. Any `run` or `put`
