@@ -152,3 +152,15 @@ test "a commit through a link survives, if the store's creator died before flush
   Disk.restart(0)
   expect open_to_read("db").texts() == ["a", "", ""]
 }
+
+test "losing a page's last two versions is reported, even if a writer wiped one in between" {
+  roomy = Layout { ..shape, slot_count: 3 }
+  slot_file.create("db", roomy)
+  for n in 1..=5 { put([0], "v{n}") }
+
+  noise = each(u8(0), 'x')
+  Fs.files["db"][roomy.offset(0, 1)..roomy.offset(0, 2)].fill(noise)
+  expect open_to_write("db").reader.version(0) == 5
+  Fs.files["db"][roomy.offset(0, 2)..roomy.offset(1, 0)].fill(noise)
+  expect open_to_read("db") fails Damaged {}
+}
