@@ -241,6 +241,44 @@ test "however many slots are torn, no page silently goes back by more than one v
   }
 }
 
+// Returns the world with these slots of page 0 torn, a bit for each, unless that's reported.
+fn World.after_tearing(self, torn: Int) -> World? {
+  var damaged = copy self
+  for at in 0..@pages[0].size {
+    if (torn >> at) % 2 == 1 { damaged.pages[0][at] = :torn }
+  }
+
+  damaged.committed = try damaged.shown()
+  damaged
+}
+
+test "nor does it after any mix of commits, crashes, wipes and earlier damage" {
+  set_time_limit(120s)
+  slot_count = each(2..=5)
+  var worlds = Set.of([World(2, slot_count)])
+  for _ in 0..9 {
+    for start in worlds.keys() {
+      for writes in [
+        List<(Size, Fate)>(),
+        [(0, :lands)],
+        [(0, :tears)],
+        [(0, :lands), (1, :lost)],
+      ] {
+        var world = copy start
+        world.attempt(writes)
+        expect world.shown() == world.committed
+        worlds.add(World { ..world, states: [] })
+      }
+
+      for torn in 0..1 << slot_count {
+        damaged = start.after_tearing(torn) else continue
+        expect damaged.committed[0] >= start.committed[0] - 1
+        worlds.add(damaged)
+      }
+    }
+  }
+}
+
 test "losing earlier versions isn't reported, while a later one can't have been among them" {
   var world = World(1, 4)
   for _ in 0..8 { world.attempt([(0, :lands)]) }
