@@ -17,8 +17,8 @@ None.
 7. A crash is never taken for damage.
 8. In a store that's made now, a zeroed slot counts just as one that's overwritten with noise.
 
-Damage that looks just like a crash, and zeros in an older store, are the only exceptions to rules 2
-and 5 on a disk that's as README.md assumes.
+Damage that looks just like a crash, and README.md's limits on older stores, are the only exceptions
+to rules 2 and 5 on a disk that's as README.md assumes.
 
 ## Other rules
 - Pages are numbered from 0. One that has never been written is empty, and is at version 0.
@@ -38,6 +38,7 @@ and 5 on a disk that's as README.md assumes.
   as having no header.
 - Noise or zeros in the first slot of an unwritten page are damage, since it may have been written.
 - A wipe leaves a mark in a written page's slot, so that the page can't later pass for unwritten.
+  In a new store it notes the page's version, and falling two or more below that is damage.
   `inspect` doesn't list such a slot.
 - An earlier version that's damaged is just no longer kept, since a crash can destroy one too. The
   exception is a page's two oldest slots together, which README.md has among its limits.

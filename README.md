@@ -42,7 +42,8 @@ the version that a link names with the newest one that the named page has.
 
 A crash leaves writes of just one transaction, and tears at most one slot of a page. So the store is
 **damaged** if the unfinished versions can't all be from the transaction that came next, if a page's
-next two slots may both have held commits, or if a version that's shown counts one that's missing.
+next two slots may both have held commits, if a wipe's mark says that a page had got two versions
+further, or if a version that's shown counts one that's missing.
 
 `create` marks every slot as unwritten, so a zeroed slot is torn, just like one that's full of noise.
 
@@ -84,7 +85,7 @@ the model of the slots in src/guarantees.stet.
 **The reads.** What these say of the file assumes that it doesn't change during the call.
 - A header reads back as it was written, and so do a slot's label and contents.
 - In a store that's made now, a slot of zeros reads as torn, and zeroing some of a slot's bytes
-  never makes it read as empty.
+  never makes it read as empty, unless that mends a wipe's damaged mark.
 - A scan reports what each slot of the file holds, and an opened store starts from the versions that
   recovery finds in that scan. Opening a store to read writes nothing.
 - A read returns the contents of the page and version that were asked for, and refuses any version
@@ -111,9 +112,10 @@ the model of the slots in src/guarantees.stet.
   not on the disk. The tests use a simulated disk with kills, power cuts, torn writes and failed
   flushes, during recovery too, and they kill the built program.
 - That one lost slot is reported or undoes just the latest transaction, even after crashes and
-  wipes, apart from zeros in an older store. The proof allows a longer rollback.
-- That damage which leaves noise, and not old versions, never silently puts a page back by more than
-  one version, and that in a new store every command answers the same for zeros as for noise.
+  wipes, apart from an older store's limits. The proof allows a longer rollback.
+- That in a new store, damage which leaves noise, and not old versions, never silently puts a page
+  back by more than one version at a time, even with wipes in between. And that there every command
+  answers the same for zeros as for noise.
 - That older stores still open and take commits.
 - That the locks make commands take turns, and that `run` doesn't hold up its feeder while it waits
   to report a line that it can't parse.
@@ -131,8 +133,9 @@ These limits are decided, and aren't open questions.
 - Older stores, whose files start with `RINGSTO1` and not `RINGSTO2`, have no marks from `create`.
   There zeros look like slots that were never written. So a page whose newest slots are zeroed goes
   back to an earlier version, or to being unwritten, unless another page's version gives that away.
-  With two slots, a crash and one zeroed slot can empty a page. To be rid of that, copy the pages
-  into a new store.
+  With two slots, a crash and one zeroed slot can empty a page. Their wipes note no version either,
+  so a page can silently go back two versions if a writer opens the store between the two losses.
+  To be rid of both limits, copy the pages into a new store.
 - `inspect` and `salvage` need an intact header, and a disk that can read the whole file.
 - It assumes that a power cut leaves each 512-byte sector old or new. A writer writes the latest
   commit again as it opens, so a disk that garbles a sector just then can lose that transaction.

@@ -219,7 +219,7 @@ spec fn can_become(was: Slot, event: Event, page: Int, at: Int) -> Bool {
   if now == was { return true }
 
   // A wipe doesn't flush its last step, so the slot that had debris may go back to being torn.
-  if was is :blank | :vacated and now is :torn and at == (committed + 1) % slots.size {
+  if was is :blank | :vacated(_) and now is :torn and at == (committed + 1) % slots.size {
     return true
   }
 
@@ -234,9 +234,12 @@ spec fn can_become(was: Slot, event: Event, page: Int, at: Int) -> Bool {
 }
 
 // What a writer that's opening the store may put in a slot. It wipes debris, and writes the latest
-// commit over itself.
+// commit over itself. In the unmarked format, a wipe notes only that the page has had a version.
 pub spec fn may_settle(was: Slot, committed: Size, total: Size, value: Slot) -> Bool {
-  (was.is_debris(committed) and (value is :torn or value == wiped_slot(committed)))
+  (was.is_debris(committed)
+      and (value is :torn
+        or value == wiped_slot(committed)
+        or value == wiped_slot(min(committed, 1))))
     or (was is :intact(label) and label.total == total and value == was)
 }
 

@@ -38,7 +38,7 @@ pub fn print_slots(path: Path) {
       head = recovery.head(slots)
       for at, slot in slots {
         description: Text = match slot {
-          :blank | :vacated => continue
+          :blank | :vacated(_) => continue
           :torn => "torn"
           :intact(label) => describe_version(label, head == label, verdicts[page])
         }

@@ -7,13 +7,15 @@
 //           contents, zeros up to the slot's size
 //
 // A checksum is the XXH64 of the rest of its header or slot. A slot's seven numbers are its label.
-// `create` and wipes fill a label with one of the marks below.
+// `create` and wipes fill a label with one of the marks below. In the marked format, a vacated
+// label ends with its page's committed version, and then that number with its bits flipped.
 import xxh
 import ./recovery { Slot, slot_for }
 import ./rings { Label, Link }
 
 pub const header_size = 4096
 pub const label_size = 56
+const reached_at = label_size - 16
 const sector_size = 512
 const magic_size = 8
 
@@ -26,11 +28,46 @@ pub table Mark | byte: u8 {
 
 pub fn Mark.bytes(self) -> [u8; label_size] { [@byte; label_size] }
 
-// The formats differ only in the mark that makes a slot blank. Stores are now made `marked`, since
+// The formats differ only in how they mark an empty slot. Stores are now made `marked`, since
 // damage can leave zeros. The checksum doesn't cover the magic, so the number has to agree with it.
 pub table Format | magic: Str | number: Size | blank: Mark {
   unmarked       | "RINGSTO1" | 0            | :zeros
   marked         | "RINGSTO2" | 1            | :unwritten
+}
+
+// The label of a slot that's wiped when its page is at this version.
+pub fn Format.vacated(self, reached: Size) -> [u8; label_size] {
+  claim result.starts_with(Mark.vacated.bytes()[..reached_at])
+
+  var label = Mark.vacated.bytes()
+  if self is :marked {
+    label.store_le64(reached_at, u64(reached))
+    label.store_le64(reached_at + 8, ~u64(reached))
+  }
+
+  label
+}
+
+// The version that such a label reads back as. An unmarked one says only that there had been one.
+pub fn Format.noted(self, reached: Size) -> Size {
+  if self is :marked { reached } else { min(reached, 1) }
+}
+
+// Returns none unless the bytes start with a vacated label.
+fn Format.decode_vacated(self, bytes: [u8]) -> Size? {
+  claim if result is some(reached) { bytes.starts_with(@vacated(reached)) }
+  claim if result is not none { bytes.starts_with(Mark.vacated.bytes()[..reached_at]) }
+  claim every reached: Size {
+    if reached > 0 and bytes.starts_with(@vacated(reached)) { result == @noted(reached) }
+  }
+
+  if self is :unmarked {
+    return if bytes.starts_with(Mark.vacated.bytes()) { 1 } else { none }
+  }
+
+  if not bytes.starts_with(Mark.vacated.bytes()[..reached_at]) { return none }
+  reached = try bytes.le64(reached_at)
+  if bytes.le64(reached_at + 8) == ~reached { Size.of(reached) } else { none }
 }
 
 // These limits keep every offset in a file below 2^62.
@@ -214,11 +251,17 @@ pub fn Layout.classify(self, page: Size, slot: Size, bytes: [u8]) -> Slot {
   }
 
   claim (result is :blank) == bytes.starts_with(@format.blank.bytes())
-  claim (result is :vacated) == bytes.starts_with(Mark.vacated.bytes())
+  claim if result is :vacated(reached) { bytes.starts_with(@format.vacated(reached)) }
+  claim every reached: Size {
+    if reached > 0 and bytes.starts_with(@format.vacated(reached)) {
+      result == :vacated(@format.noted(reached))
+    }
+  }
+
   claim if bytes.starts_with(Mark.spoiled.bytes()) { result is :torn }
 
   if bytes.starts_with(@format.blank.bytes()) { return :blank }
-  if bytes.starts_with(Mark.vacated.bytes()) { return :vacated }
+  if @format.decode_vacated(bytes) is some(reached) { return :vacated(reached) }
   if @decode_slot(page, slot, bytes) is some(version) { :intact(version.label) } else { :torn }
 }
 
@@ -242,9 +285,12 @@ pub proof fn zeros_never_empty_a_slot(
   require shape.format is :marked
   require after.size == before.size, every i, byte in after { byte == before[i] or byte == 0 }
 
-  // Whichever bytes are zeroed, a slot that reads as empty was so before.
-  claim if shape.classify(page, slot, after) is :blank | :vacated {
+  // Whichever bytes are zeroed, a slot that reads as empty was so before, or else had a vacated
+  // label whose numbers were damaged, and which the zeros happen to mend.
+  claim if shape.classify(page, slot, after) is :blank | :vacated(_) {
     shape.classify(page, slot, before) == shape.classify(page, slot, after)
+      or (shape.classify(page, slot, before) is :torn
+        and before.starts_with(Mark.vacated.bytes()[..reached_at]))
   }
 
   // If all of them are, it reads as torn, whatever it held.

@@ -57,6 +57,20 @@ test "a slot with its own format's mark is blank, whatever follows" {
   expect shape.classify(0, 0, concat([List.filled(56, other), "left over"])) == :torn
 }
 
+test "a wiped slot notes its page's version, and is torn if any byte of that label changes" {
+  var label = Format.marked.vacated(300)
+  expect label[..40] == [u8(0xfe); 40] and label[40..].load_le64s(n => n) == [300, ~u64(300)]
+  expect small.classify(0, 0, label) == :vacated(300)
+  label[each(0..56)] ^= 1
+  expect small.classify(0, 0, label) == :torn
+}
+
+test "in the first format, it notes only that the page has been written" {
+  label = Format.unmarked.vacated(300)
+  expect label == [u8(0xfe); 56]
+  expect Layout { ..small, format: :unmarked }.classify(0, 0, label) == :vacated(1)
+}
+
 test "a header can't be damaged into the other format's" {
   (format, other) = each((Format.unmarked, Format.marked), (Format.marked, Format.unmarked))
   var header = Layout { ..small, format }.encode_header()

@@ -5,9 +5,9 @@ part recovery_proofs
 
 // What a slot was found to hold.
 pub type Slot =
-  | blank    // Nothing.
-  | vacated  // Nothing, but its page had a committed version when the slot was wiped.
-  | torn     // Something that fails its checksum.
+  | blank          // Nothing.
+  | vacated(Size)  // Nothing, but its page had committed this version when the slot was wiped.
+  | torn           // Something that fails its checksum.
   | intact(Label)
 
 // A committed version is gone, which no crash can cause.
@@ -143,6 +143,15 @@ pub fn recover(pages: [List<Slot>]) -> Versions fails Damaged {
     }
   }
 
+  // No page goes back by more than one version from where a wipe's mark says that it had got.
+  claim if succeeds {
+    every page, slots in pages {
+      every slot in slots {
+        if slot is :vacated(reached) { result.by_page[page] >= reached - 1 }
+      }
+    }
+  }
+
   // The versions that it hides all have one total.
   claim if succeeds {
     any total: Int { hides_only(pages, result, total) }
@@ -158,6 +167,7 @@ pub fn recover(pages: [List<Slot>]) -> Versions fails Damaged {
   for page, slots in pages {
     if not is_accounted_for(slots, versions.by_page[page], versions.total) { fail Damaged {} }
     if may_have_lost_two(slots, versions.by_page[page]) { fail Damaged {} }
+    if has_lost_two(slots, versions.by_page[page]) { fail Damaged {} }
   }
 
   prove every truth: Truth {
@@ -230,7 +240,9 @@ fn is_accounted_for(slots: [Slot], version: Size, total: Size) -> Bool {
 }
 
 // Version 1 goes in slot 1. So if slot 0 has been used, the page has had a committed version.
-fn looks_unwritten(slots: [Slot]) -> Bool { slots.first() == :blank and not slots.has(:vacated) }
+fn looks_unwritten(slots: [Slot]) -> Bool {
+  slots.first() == :blank and not slots.any(slot => slot is :vacated(_))
+}
 
 // A crash can tear only the slot of a page's next version. If the one after that is torn as well,
 // both may have held commits.
@@ -240,11 +252,16 @@ fn may_have_lost_two(slots: [Slot], version: Size) -> Bool {
     and slots[(version + 2) % slots.size] is :torn
 }
 
+// A wipe may have cleared one of those two slots, but its mark says how far the page had got.
+fn has_lost_two(slots: [Slot], version: Size) -> Bool {
+  slots.any(slot => slot is :vacated(reached) and reached > version + 1)
+}
+
 // Debris is what an unfinished transaction leaves, and it has to be wiped before the next commit.
 // That commit may use the version number that a broken link names, and so close the ring.
 pub fn Slot.is_debris(self, committed: Size) -> Bool {
   match self {
-    :blank | :vacated => false
+    :blank | :vacated(_) => false
     :torn => true
     :intact(label) => label.version > committed
   }
@@ -253,7 +270,7 @@ pub fn Slot.is_debris(self, committed: Size) -> Bool {
 // What a wipe leaves in place of debris. The debris may have replaced an old version. If its slot
 // went back to blank, a page that then lost its one other version would look unwritten.
 pub fn wiped_slot(committed: Size) -> Slot {
-  if committed == 0 { :blank } else { :vacated }
+  if committed == 0 { :blank } else { :vacated(committed) }
 }
 
 // What has really happened to a store, which recovery can't see. `committed` has each page's
@@ -270,6 +287,7 @@ pub spec fn stands_for(pages: [List<Slot>], truth: Truth) -> Bool {
       slots.size >= 2
         and holds_version(slots, truth.committed[page])
         and has_debris_only_next(slots, truth.committed[page])
+        and has_true_marks(slots, truth.committed[page])
     }
 }
 
@@ -288,7 +306,7 @@ pub spec fn has_true_labels(pages: [List<Slot>], truth: Truth) -> Bool {
 }
 
 pub spec fn holds_version(slots: [Slot], version: Int) -> Bool {
-  (version == 0 and slots.first() == :blank and not slots.has(:vacated))
+  (version == 0 and slots.first() == :blank)
     or (version > 0
       and slots.size > 0
       and slots[version % slots.size] is :intact(label)
@@ -300,6 +318,12 @@ pub spec fn has_debris_only_next(slots: [Slot], version: Int) -> Bool {
     if slot is :torn or (slot is :intact(label) and label.version > version) {
       at == (version + 1) % slots.size
     }
+  }
+}
+
+pub spec fn has_true_marks(slots: [Slot], version: Int) -> Bool {
+  every slot in slots {
+    if slot is :vacated(reached) { 0 < reached <= version }
   }
 }
 

@@ -181,7 +181,8 @@ pub spec fn puts(shape: Layout, at: Int, bytes: List<u8>, place: Place, value: S
   if at != shape.offset(place.page, place.slot) { return false }
   match value {
     :blank => bytes == shape.format.blank.bytes()
-    :vacated => bytes == Mark.vacated.bytes()
+    :vacated(reached) =>
+      0 < reached == shape.format.noted(reached) and bytes == shape.format.vacated(reached)
     :torn => bytes == Mark.spoiled.bytes()
     :intact(_) =>
       bytes.size == shape.slot_size() and shape.classify(place.page, place.slot, bytes) == value
@@ -236,18 +237,18 @@ pub fn SlotFile.spoil(self, place: Place) {
 // Makes a slot read as empty. `committed` is its page's committed version.
 pub fn SlotFile.blank(self, place: Place, committed: Size) {
   claim before io.File.write_at(_, at, bytes) {
-    puts(@layout, at, bytes, place, if committed == 0 { :blank } else { :vacated })
+    value: Slot = if committed == 0 { :blank } else { :vacated(@layout.format.noted(committed)) }
+    puts(@layout, at, bytes, place, value)
   }
 
   claim if succeeds { is_one_write() }
 
-  mark: Mark = if recovery.wiped_slot(committed) is :blank {
-    @layout.format.blank
-  } else {
-    :vacated
+  mark = match recovery.wiped_slot(committed) {
+    :vacated(reached) => @layout.format.vacated(reached)
+    else => @layout.format.blank.bytes()
   }
 
-  @file.write_at(@layout.offset(place.page, place.slot), mark.bytes())
+  @file.write_at(@layout.offset(place.page, place.slot), mark)
 }
 
 spec fn is_one_write() -> Bool {
