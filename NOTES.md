@@ -1,7 +1,11 @@
 # Notes
 
 ## Open questions
-None.
+- What if the disk undoes a wipe, and so brings back a write of an unfinished transaction? The ticket
+  for `copy` counts that write as committed once a later transaction is there, but rule 10 forbids
+  copying it. For now a rescue leaves out a version whose link names one from another transaction,
+  and lists its page. Where no link gives it away, nothing in the file does, and `get` can show it
+  too. Is that a limit that you accept?
 
 ## Rules that must always hold
 1. A transaction that is missing any of its writes stays invisible, through all later commits and
@@ -16,9 +20,15 @@ None.
 6. Commands that run at the same time act as if they ran one after another.
 7. A crash is never taken for damage.
 8. In a store that's made now, a zeroed slot counts just as one that's overwritten with noise.
+9. A copy of a sound store reads just as the store did at one moment, and damage to the copy never
+   silently loses a copied page.
+10. No copy, rescued or not, holds a write of an unfinished transaction.
+11. Within README.md's limits, every page that a rescue doesn't list has its latest committed
+    contents.
 
 Damage that looks just like a crash, and README.md's limits on older stores, are the only exceptions
-to rules 2 and 5 on a disk that's as README.md assumes.
+to rules 2 and 5 on a disk that's as README.md assumes. A rescued store may hold part of a committed
+transaction, and the rescue's list is how I'm told.
 
 ## Other rules
 - Pages are numbered from 0. One that has never been written is empty, and is at version 0.
@@ -32,8 +42,8 @@ to rules 2 and 5 on a disk that's as README.md assumes.
   line that it can't parse, it takes its turn then, to check and settle the store.
 - A `put` that comes before that turn is refused only then, but by its own line number, even if it
   was replaced or aborted. A missing or damaged store is reported ahead of any bad line.
-- `create` replaces only an empty file, and may leave one if it fails. The other commands take an
-  empty file for a missing one.
+- `create` and `copy` replace only an empty file, and may leave one if they fail. An empty file is
+  otherwise taken for a missing store.
 - A store keeps the format that it was made in. A program from before `RINGSTO2` refuses a new store
   as having no header.
 - Noise or zeros in the first slot of an unwritten page are damage, since it may have been written.
@@ -43,4 +53,14 @@ to rules 2 and 5 on a disk that's as README.md assumes.
 - An earlier version that's damaged is just no longer kept, since a crash can destroy one too. The
   exception is a page's two oldest slots together, which README.md has among its limits.
 - `get`, `put` and `run` refuse a damaged store and leave it as it is. `salvage` refuses a sound one.
-- A file of the wrong size is damaged. `inspect` and `salvage` use the slots that it has whole.
+- A file of the wrong size is damaged. `inspect`, `salvage` and a rescue use the slots that it has
+  whole.
+- `copy` is a reader of STORE until NEW is made. It reports a fault in STORE first, then a page that
+  wouldn't fit, and then a fault in NEW. So a damaged store that's copied onto itself gives 3.
+- `copy` refuses a NEW that isn't empty without waiting for its turn there. That covers STORE itself,
+  by any name.
+- The first commit to a copy writes no copied version again, and flushes the file's name.
+- A rescue prints its list just before NEW takes its name, so the list counts only if it then exits
+  with 0. Commands on NEW wait until the list has been taken, so its reader mustn't wait for them.
+- A rescue checks the fit of the versions that it keeps. It lists a page that `--pages` leaves out
+  just as it would any other.
