@@ -273,6 +273,19 @@ pub fn wiped_slot(committed: Size) -> Slot {
   if committed == 0 { :blank } else { :vacated(committed) }
 }
 
+// What `copy` puts in a slot. The marks around a version keep its page from passing for unwritten,
+// so losing that version is damage, and never looks like a crash in the page's first write.
+pub fn copied_slot(versions: Versions, page: Size, slot: Size, slot_count: Size) -> Slot {
+  require slot_count > 0
+
+  version = versions.by_page.get(page) else return :blank
+  if version > 0 and slot == slot_for(version, slot_count) {
+    :intact(versions.copied_label(page))
+  } else {
+    wiped_slot(version)
+  }
+}
+
 // What has really happened to a store, which recovery can't see. `committed` has each page's
 // committed version. For each page of an unfinished transaction, `links_to_gap` says how far along
 // the ring there's a write that never arrived. `unfinished_total` is that transaction's total.

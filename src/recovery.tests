@@ -339,3 +339,53 @@ test "after damage that isn't reported, later commits and crashes recover to wha
     expect recover(world.pages).by_page == world.committed
   }
 }
+
+fn World.copied(self, slot_count: Size) -> World {
+  versions = recover(@pages) catch Damaged(_) { panic("only a sound store is copied") }
+  pages = List.filled_by(@pages.size, page => {
+    List.filled_by(slot_count, slot => copied_slot(versions, page, slot, slot_count))
+  })
+
+  World { pages, committed: @committed, states: [@committed] }
+}
+
+test "a copy recovers to what was copied, and then to what finished" (
+  history: List<Attempt>,
+  later: List<Attempt>,
+) {
+  var world = World.after(history, 3).copied(each(2, 3, 4))
+  expect world.shown() == world.committed
+  for attempt in later {
+    world.make(attempt)
+    expect world.shown() == world.committed
+  }
+}
+
+test "losing a copied version that's its page's newest is damage, whatever else is lost" (
+  history: List<Attempt>,
+  later: List<Attempt>,
+  damage: List<(Quarter, Quarter)>,
+) {
+  slot_count = each(2, 3, 4)
+  var world = World.after(history, 3).copied(slot_count)
+  copied = copy world.committed
+  for attempt in later.first_items(each(0, 1, 3)) { world.make(attempt) }
+  for (page, slot) in damage.first_items(each(0, 4)) {
+    world.pages[page][slot % slot_count] = :torn
+  }
+
+  for page, version in copied {
+    if version == 0 or world.committed[page] != version { continue }
+    var damaged = copy world
+    damaged.pages[page][version % slot_count] = :torn
+    expect damaged.shown() is none
+  }
+}
+
+test "a copied page whose slots all look new is missed by the other pages' totals" {
+  var world = World(2, 2)
+  world.attempt([(0, :lands), (1, :lands)])
+  world = world.copied(2)
+  world.pages[each(0, 1)] = [:blank, :blank]
+  expect world.shown() is none
+}

@@ -16,6 +16,9 @@ pub data Label {
   total: Size,  // The sum of all the pages' version numbers, once its transaction has committed.
 }
 
+// A version that `copy` wrote belongs to no ring. It names version 0, which no transaction writes.
+pub fn Label.is_copied(self) -> Bool { @next.version == 0 }
+
 // The committed version of each page, which is 0 if it has never been written.
 pub type Versions { pub readonly by_page: List<Size>, pub readonly total: Size }
   claim @total == @by_page.sum()
@@ -55,6 +58,15 @@ pub fn Versions.next_ring(self, pages: [Size]) -> List<Label> {
       total: @total + pages.size,
     }
   })
+}
+
+// Labels a page's version in a copy. Its link is to a version that it has itself superseded, so no
+// other page's fate can undo it. Its total counts the whole copy, so it shows if another page is
+// lost.
+pub fn Versions.copied_label(self, page: Size) -> Label {
+  require page < @by_page.size
+
+  Label { page, version: @by_page[page], next: Link { page, version: 0 }, total: @total }
 }
 
 // Notes that a transaction on these pages has committed.
