@@ -7,8 +7,8 @@
 //           contents, zeros up to the slot's size
 //
 // A checksum is the XXH64 of the rest of its header or slot. A slot's seven numbers are its label.
-// `create` and wipes fill a label with one of the marks below. In the marked format, a vacated
-// label ends with its page's committed version, and then that number with its bits flipped.
+// `create`, `copy` and wipes fill a label with one of the marks below. In the marked format, a
+// vacated label ends with its page's committed version, and then that number with its bits flipped.
 import xxh
 import ./recovery { Slot, slot_for }
 import ./rings { Label, Link }
@@ -214,6 +214,11 @@ pub fn Layout.blank_slot(self) -> List<u8> {
   claim every page: Size, slot: Size { @classify(page, slot, result) is :blank }
 
   concat([@format.blank.bytes(), List.filled(@slot_size() - label_size, u8(0))])
+}
+
+// What `copy` puts in the other slots of a page that's at this version.
+pub fn Layout.vacated_slot(self, reached: Size) -> List<u8> {
+  concat([@format.vacated(reached), List.filled(@slot_size() - label_size, u8(0))])
 }
 
 // One version of a page, whose contents are borrowed from its slot.

@@ -2,6 +2,7 @@
 import cli
 import io
 import system
+import ./copying
 import ./inspect { NotDamaged }
 import ./layout { Layout, PageCount, PageSize, SlotCount }
 import ./recovery { Damaged }
@@ -15,6 +16,7 @@ claim never uses files except [
   io.File.lock,
   io.File.sync,
   slot_file.create,
+  copying.copy_store,
   store.open_to_write,
   Writer.commit,
 ]
@@ -29,6 +31,7 @@ type Command =
   | run(store: cli.File)  // run lines of input: put PAGE TEXT, get PAGE, commit, abort
   | inspect(store: cli.File)  // list the slots, their links and recovery's verdicts
   | salvage(store: cli.File, page: Size, version: Size)  // print a version from a damaged store
+  | copy(store: cli.File, new: cli.File)  // make a new store with the same pages
 
 data Create {
   pages: PageCount,            // how many pages it has
@@ -97,6 +100,7 @@ fn run(command: Command) {
     :run(file) => session.run(file.path())
     :inspect(file) => inspect.print_slots(file.path())
     :salvage(file, page, version) => io.write_stdout(inspect.salvage(file.path(), page, version))
+    :copy(file, new) => copying.copy_store(file.path(), new.path())
   }
 }
 

@@ -85,6 +85,7 @@ const every_command: List<Text> = [
   "run new",
   "inspect new",
   "salvage new 0 1",
+  "copy new other",
 ]
 
 test "any two commands take turns, whether or not the store has been made" with scenarios {
@@ -95,7 +96,7 @@ test "any two commands take turns, whether or not the store has been made" with 
     check_concurrent(
       first,
       second,
-      reads: ["get new 0"],
+      reads: ["get new 0", "get other 0"],
       first_input: "get 0\nput 0 a\ncommit\n",
       second_input: "get 0\nput 0 b\ncommit\n",
     )
@@ -547,5 +548,113 @@ test "after any commits, crashes and wipes, every command takes zeroed slots for
   slot_count = if has_spare { 3 } else { 2 }
   scenarios.run(main, autostart: false, () => {
     expect answers_during(incidents, slot_count, 0) == answers_during(incidents, slot_count, 'x')
+  })
+}
+
+const every_copied_page: List<Text> = ["get new 0", "get new 1", "get new 2"]
+
+fn copied_pages() -> List<Text> { every_copied_page.map(get => run_command(get).stdout) }
+
+fn has_no_copy() -> Bool { (scenarios.read_file_bytes("new") else []).is_empty() }
+
+test "a copy has each page's committed version, and no earlier or unfinished one" with scenarios {
+  with_store(() => {
+    succeed("put db -t 0=cy")
+    succeed("put db -t 1=unfinished -t 2=unfinished")
+    flip_byte(9216)
+    before = store_bytes()
+    succeed("copy db new")
+    expect store_bytes() == before
+    expect copied_pages() == ["cy", "bo", ""]
+    expect run_command("get new 0 --version 1")
+      == failed(1, "the store doesn't have version 1 of page 0")
+    expect run_command("inspect new") == printed("""
+      pages: 3, page size: 600, slots: 2
+      page 0 slot 0 at byte 4096: version 2 -> page 0 version 0, committed, ring superseded
+      page 1 slot 1 at byte 7168: version 1 -> page 1 version 0, committed, ring superseded
+
+      """)
+
+    succeed("put new -t 0=di -t 2=ed")
+    expect copied_pages() == ["di", "bo", "ed"]
+    expect run_command("get new 0 --version 2") == printed("cy")
+  })
+}
+
+test "a copy of a store with no commits is just what create makes" with scenarios {
+  scenarios.run(main, autostart: false, () => {
+    succeed("create db --pages 3")
+    succeed("copy db new")
+    expect scenarios.read_file_bytes("new") == store_bytes()
+  })
+}
+
+test "copy replaces only an empty file, and reports the source's faults first" with scenarios {
+  with_store(() => {
+    before = store_bytes()
+    for name in ["db", "./db", "note"] {
+      expect run_command("copy db {name}") == failed(1, "\"{name}\": it already exists")
+    }
+
+    expect store_bytes() == before and scenarios.read_file("note") == "from\na file"
+    expect run_command("copy gone note") == failed(1, "\"gone\": no such file or folder")
+    scenarios.write_file("empty", "")
+    succeed("copy db empty")
+
+    fill_bytes(4096, 2048, 'x')
+    for name in ["new", "note", "db"] { expect run_command("copy db {name}") == damaged }
+    expect has_no_copy()
+  })
+}
+
+test "a changed byte in a copy is reported, unless every page still reads right" with scenarios {
+  at = 4096 + 1024 * each(0..6) + each(0, 50, 57, 1023)
+  with_store(() => {
+    succeed("copy db new")
+    scenarios.write_file("db", scenarios.read_file_bytes("new") else panic("it was just made"))
+    flip_byte(at)
+    answers = every_page.map(get => run_command(get))
+    if at / 1024 is 5 | 7 or answers[0] == damaged {
+      expect answers.all(answer => answer == damaged)
+    } else {
+      expect answers == [printed("ann"), printed("bo"), printed("")]
+    }
+  })
+}
+
+test "whatever fails, a copy is made whole or not at all, and lasts if it succeeds" with scenarios {
+  with_store(() => {
+    var exit_code = 1
+    simulate(() => { exit_code = run_command("copy db new").exit_code })
+    scenarios.power_loss()
+    if exit_code != 0 and has_no_copy() { succeed("copy db new") }
+    expect copied_pages() == ["ann", "bo", ""]
+  })
+}
+
+test "a copy and any other command act as if one ran after the other" with scenarios {
+  set_time_limit(120s)
+  other = each(
+    "put db -t 0=x -t 1=y -t 2=z",
+    "copy db new",
+    "copy new db",
+    "create new --pages 3",
+    "put new -t 0=x",
+    "get new 0",
+  )
+
+  (first, second) = each(("copy db new", other), (other, "copy db new"))
+  with_store(() => check_concurrent(first, second, reads: every_page + every_copied_page))
+}
+
+test "copy doesn't wait for a store that it would refuse to replace" with scenarios {
+  with_store(() => {
+    succeed("copy db new")
+    check_concurrent("copy db new", "copy new db", reads: every_page + every_copied_page)
+
+    holder = start_command("run new")
+    holder.type_text("get 0\n")
+    expect holder.wait_for_exit(1s) is none
+    expect start_command("copy db new").wait_for_exit(1s) == 1
   })
 }

@@ -14,8 +14,26 @@ pub table BadFile | message: Str {
 pub data Place { page: Size, slot: Size }
 pub type SlotFile { pub readonly file: io.File, pub readonly layout: Layout }
 
-// Makes a file of blank slots, whole or not at all. It replaces nothing but an empty file.
+// Makes a file of blank slots.
 pub fn create(path: Path, shape: Layout) {
+  create_with(path, shape, add => {
+    // Every byte is really written, so that a commit never has to find room on the disk.
+    blank = shape.blank_slot()
+    var chunk = List<u8>()
+    while chunk.size < min(chunk_size, shape.file_size()) { chunk.extend(blank) }
+    for at in header_size..shape.file_size() by chunk.size {
+      add(chunk.first_items(shape.file_size() - at))
+    }
+  })
+}
+
+// Makes a file of the slots that `fill` adds, whole or not at all. It replaces nothing but an empty
+// file.
+pub fn create_with<E>(
+  path: Path,
+  shape: Layout,
+  fill: fn(fn([u8]) fails io.Error) fails E | io.Error,
+) {
   // Runs that create the same store take turns by locking an empty file, which the first replaces.
   placeholder = io.open_to_write(path)
   placeholder.lock()
@@ -27,15 +45,9 @@ pub fn create(path: Path, shape: Layout) {
     fail io.error(path, :full)
   }
 
-  // Every byte is really written, so that a commit never has to find room on the disk.
-  blank = shape.blank_slot()
-  var chunk = List<u8>()
-  while chunk.size < min(chunk_size, shape.file_size()) { chunk.extend(blank) }
   io.save_with(path, add => {
     add(shape.encode_header())
-    for at in header_size..shape.file_size() by chunk.size {
-      add(chunk.first_items(shape.file_size() - at))
-    }
+    fill(add)
   })
 }
 

@@ -51,13 +51,19 @@ pub fn open_to_read(path: Path) -> Reader {
     any SlotFile.scan(_) returned scanned { recovery.recover(scanned) returned result.versions }
   }
 
+  slots = open_flushed(path)
+  versions = recovery.recover(slots.scan())
+  Reader { slots, versions }
+}
+
+// Takes a reader's turn at the store's file.
+pub fn open_flushed(path: Path) -> SlotFile {
   slots = slot_file.open_to_read(path)
 
   // A writer that was killed may have closed a ring that a power cut could still break. A
   // read-only disk has nothing to flush, and may refuse to try.
   slots.file.sync() catch io.Error { reason: :invalid | :read_only, .. } {}
-  versions = recovery.recover(slots.scan())
-  Reader { slots, versions }
+  slots
 }
 
 pub fn open_to_write(path: Path) -> Writer {
