@@ -8,7 +8,7 @@ import io
 import ./guarantees { is_ring, may_settle }
 import ./layout { Layout }
 import ./recovery { Damaged, Slot }
-import ./rings { Versions }
+import ./rings { Label, Versions }
 import ./slot_file { BadFile, Place, SlotFile, place_of, puts }
 
 // The new contents of each page that a transaction writes.
@@ -84,6 +84,14 @@ pub fn open_to_write(path: Path) -> Writer {
 
   // The file's name is on the disk before the first commit.
   claim if succeeds and result.reader.versions.total == 0 { io.sync_parent returned _ }
+  claim if succeeds {
+    io.sync_parent returned _
+      or any SlotFile.scan(_) returned scanned {
+        any place: Place {
+          slot_at(scanned, place) is some(:intact(label)) and not label.is_copied()
+        }
+      }
+  }
 
   slots = slot_file.open_to_write(path)
   pages = slots.scan()
@@ -91,13 +99,26 @@ pub fn open_to_write(path: Path) -> Writer {
 
   // Whoever made the file may have been killed before its name was on the disk. If the path is
   // a link, the file has a name of its own, which may be in another folder.
-  if versions.total == 0 {
+  if not has_commit(pages, versions) {
     io.sync_parent(path)
     io.sync_parent(file_details.resolve_link(path))
   }
 
   settle(slots, pages, versions)
   Writer { reader: Reader { slots, versions } }
+}
+
+// A store from `copy` has versions before its first commit.
+fn has_commit(pages: [List<Slot>], versions: Versions) -> Bool {
+  versions.total > 0 and pages.any(slots => {
+    slots.any(slot => slot is :intact(label) and is_latest(label, versions))
+  })
+}
+
+// The latest commit wrote it. A copied version has the store's total too, until the first commit,
+// but it was on the disk before the file had its name.
+fn is_latest(label: Label, versions: Versions) -> Bool {
+  label.total == versions.total and not label.is_copied()
 }
 
 // Puts recovery's decisions on the disk, so that later commits can build on them.
@@ -170,7 +191,7 @@ fn rewrite_latest_commit(slots: SlotFile, pages: [List<Slot>], versions: Version
         }
       }
 
-      if found[slot] is :intact(label) and label.total == versions.total {
+      if found[slot] is :intact(label) and is_latest(label, versions) {
         slots.rewrite(Place { page, slot }, label)
       }
     }
@@ -209,7 +230,9 @@ spec fn is_debris_at(pages: [List<Slot>], versions: Versions, place: Place) -> B
 }
 
 spec fn is_latest_at(pages: [List<Slot>], versions: Versions, place: Place) -> Bool {
-  slot_at(pages, place) is some(:intact(label)) and label.total == versions.total
+  slot_at(pages, place) is some(:intact(label))
+    and label.total == versions.total
+    and label.next.version > 0
 }
 
 spec fn is_settling(pages: [List<Slot>], versions: Versions, place: Place, value: Slot) -> Bool {

@@ -1,5 +1,6 @@
 import file_details
 import system { FakeDisk }
+import ./copying
 
 with Fs, Disk, FileInfo, FileControl = FakeDisk.new()
 
@@ -163,4 +164,32 @@ test "losing a page's last two versions is reported, even if a writer wiped one 
   expect open_to_write("db").reader.version(0) == 5
   Fs.files["db"][roomy.offset(0, 2)..roomy.offset(1, 0)].fill(noise)
   expect open_to_read("db") fails Damaged {}
+}
+
+// Returns how many writes, flushes and other changes a lone commit makes.
+fn cost_of_put(path: Path) -> Int {
+  before = Disk.changes_tried
+  var writer = open_to_write(path)
+  writer.commit(writing([1], "b"))
+  Disk.changes_tried - before
+}
+
+test "the first commit to a copy costs what a new store's does, and so does the next" {
+  _ = new_store()
+  put(each<List<Size>>([0], [0, 1, 2]), "a")
+  copying.copy_store("db", "backup")
+  slot_file.create("new", shape)
+  for _ in 0..2 { expect cost_of_put("backup") == cost_of_put("new") }
+}
+
+test "a commit to a copy survives, if copy died before flushing its name" {
+  _ = new_store()
+  put([0], "a")
+  copying.copy_store("db", "draft")
+  io.remove("db")
+  io.rename("draft", "db", durable: false)
+
+  put([1], "b")
+  Disk.restart(0)
+  expect open_to_read("db").texts() == ["a", "b", ""]
 }
