@@ -1,10 +1,42 @@
 // Copies a store's committed pages into a new store, one page at a time.
+import cli
 import io
-import ./layout { Format, Layout }
+import ./layout { Layout, PageCount, PageSize, SlotCount }
 import ./recovery { Damaged }
 import ./rings { Versions }
 import ./slot_file { SlotFile }
 import ./store
+
+// Whatever is left out is the same as in the source.
+pub data Options {
+  pages: PageCount? = none,     // how many pages it has, if not as many as STORE
+  page_size: PageSize? = none,  // the most bytes that a page holds, if not as in STORE
+  slots: SlotCount? = none,     // how many versions a page keeps, if not as in STORE
+}
+
+Options is cli.Cli
+
+fn Options.layout(self, source: Layout) -> Layout {
+  claim result.format is :marked
+
+  Layout {
+    page_count: @pages else source.page_count,
+    page_size: @page_size else source.page_size,
+    slot_count: @slots else source.slot_count,
+  }
+}
+
+// The lowest written page that the copy has no room for.
+pub type Misfit = left_out(page: Size) | too_large(page: Size, size: Size)
+
+pub Misfit is Shown {
+  fn text(self) -> Text {
+    match self {
+      :left_out(page) => "page {page} has been written, so it can't be left out"
+      :too_large(page, size) => "page {page} has {size} bytes, which wouldn't fit"
+    }
+  }
+}
 
 // A store that's being copied, and the version to take of each page. It keeps writers out.
 type Source { slots: SlotFile, versions: Versions }
@@ -19,6 +51,18 @@ fn Source.read(self, page: Size) -> List<u8> {
   @slots.read_version(page, @versions.by_page[page]) else fail Damaged {}
 }
 
+fn Source.check_fit(self, shape: Layout) {
+  has_smaller_pages = shape.page_size < @slots.layout.page_size
+  for page, version in @versions.by_page {
+    if version == 0 { continue }
+    if page >= shape.page_count { fail Misfit.left_out(page) }
+    if has_smaller_pages {
+      size = @read(page).size
+      if size > shape.page_size { fail Misfit.too_large(page, size) }
+    }
+  }
+}
+
 // The bytes of one slot of the copy.
 fn Source.slot_bytes(self, shape: Layout, page: Size, slot: Size) -> List<u8> {
   match recovery.copied_slot(@versions, page, slot, shape.slot_count) {
@@ -29,9 +73,10 @@ fn Source.slot_bytes(self, shape: Layout, page: Size, slot: Size) -> List<u8> {
 }
 
 // Makes a store at `to` with the committed version of each page of the one at `from`.
-pub fn copy_store(from: Path, to: Path) {
+pub fn copy_store(from: Path, to: Path, options: Options = Options {}) {
   source = open_source(from)
-  shape = Layout { ..source.slots.layout, format: Format.marked }
+  shape = options.layout(source.slots.layout)
+  source.check_fit(shape)
 
   // Waiting for another store's lock could take forever while the source is locked, since that
   // store may be the source itself, or one that's being copied the other way.

@@ -2,7 +2,7 @@
 import cli
 import io
 import system
-import ./copying
+import ./copying { Misfit }
 import ./inspect { NotDamaged }
 import ./layout { Layout, PageCount, PageSize, SlotCount }
 import ./recovery { Damaged }
@@ -31,7 +31,7 @@ type Command =
   | run(store: cli.File)  // run lines of input: put PAGE TEXT, get PAGE, commit, abort
   | inspect(store: cli.File)  // list the slots, their links and recovery's verdicts
   | salvage(store: cli.File, page: Size, version: Size)  // print a version from a damaged store
-  | copy(store: cli.File, new: cli.File)  // make a new store with the same pages
+  | copy(store: cli.File, new: cli.File, copying.Options)  // make a new store with the same pages
 
 data Create {
   pages: PageCount,            // how many pages it has
@@ -100,7 +100,7 @@ fn run(command: Command) {
     :run(file) => session.run(file.path())
     :inspect(file) => inspect.print_slots(file.path())
     :salvage(file, page, version) => io.write_stdout(inspect.salvage(file.path(), page, version))
-    :copy(file, new) => copying.copy_store(file.path(), new.path())
+    :copy(file, new, options) => copying.copy_store(file.path(), new.path(), options)
   }
 }
 
@@ -121,6 +121,7 @@ fn main() -> u8 {
     return match failure {
       io.Error(cause) => report(:refused, "{cause}")
       Refusal(refusal) => report(:refused, "{refusal}")
+      Misfit(misfit) => report(:refused, "{misfit}")
       BadLine(line) => report(:refused, "line {line.number}: {line.reason}")
       NotDamaged(_) => report(:refused, "the store isn't damaged, so read it with get")
       RepeatedPage(repeated) => report(:usage, "page {repeated.page} is given twice")

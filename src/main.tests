@@ -658,3 +658,71 @@ test "copy doesn't wait for a store that it would refuse to replace" with scenar
     expect start_command("copy db new").wait_for_exit(1s) == 1
   })
 }
+
+test "a copy can shrink, but names the lowest written page that it has no room for" with scenarios {
+  scenarios.run(main, autostart: false, () => {
+    succeed("create db --pages 6")
+    succeed("put db -t 0=an-earlier-and-longer-one")
+    succeed("put db -t 0=ab -t 1=abcd -t 2=abcde -t 4=")
+    left_out = "has been written, so it can't be left out"
+    for (options, message) in [
+      ("--pages 3", "page 4 {left_out}"),
+      ("--pages 4", "page 4 {left_out}"),
+      ("--page-size 4", "page 2 has 5 bytes, which wouldn't fit"),
+      ("--pages 2 --page-size 3", "page 1 has 4 bytes, which wouldn't fit"),
+      ("--pages 1 --page-size 3", "page 1 {left_out}"),
+    ] {
+      for name in ["new", "db"] {
+        expect run_command("copy db {name} {options}") == failed(1, message)
+      }
+    }
+
+    for wrong in ["--pages 0", "--page-size 0", "--page-size 16777217", "--slots 1", "--slots 33"] {
+      expect run_command("copy db new {wrong}").exit_code == 2
+    }
+
+    expect run_command("copy db new --pages 4294967296").exit_code == 1
+    expect has_no_copy()
+    succeed("copy db new --pages 5 --page-size 5 --slots 32")
+    expect run_command("inspect new").stdout.starts_with("pages: 5, page size: 5, slots: 32\n")
+    expect copied_pages() == ["ab", "abcd", "abcde"]
+  })
+}
+
+// A store in the first format, whose last transaction lacks its write to page 3.
+fn ticket_store() -> List<u8> {
+  var bytes = List.filled(9216, u8(0))
+  for (at, numbers, text) in [
+    (8, [u64(0x4559_7611_2400_3157), 5, 57, 2, 0, 0, 0], ""),
+    (4096, [0x3674_4908_2810_6711, 0, 2, 1, 2, 5, 6], "ann:82"),
+    (4608, [0x1e57_1b7e_5e14_4605, 0, 1, 1, 1, 2, 7], "ann:333"),
+    (5120, [0x4539_3135_3173_2b18, 1, 2, 0, 2, 5, 6], "bo:145"),
+    (5632, [0x3328_6527_0871_2841, 1, 1, 0, 1, 2, 6], "bo:134"),
+    (6144, [0x5045_6b75_4b5e_0422, 2, 2, 3, 2, 8, 5], "cy:58"),
+    (6656, [0x2861_5933_6135_0412, 2, 1, 2, 1, 3, 6], "cy:233"),
+    (7680, [0x395c_1033_5229_170a, 3, 1, 3, 1, 6, 6], "di:701"),
+  ] {
+    for i, number in numbers { bytes.store_le64(at + 8 * i, number) }
+    bytes[at + 56..at + 56 + text.size].copy_from(text)
+  }
+
+  bytes[..8].copy_from("RINGSTO1")
+  bytes
+}
+
+test "an older store grows into one of the current format" with scenarios {
+  scenarios.run(main, autostart: false, () => {
+    scenarios.write_file("db", ticket_store())
+    succeed("copy db big --pages 7 --page-size 500 --slots 3")
+    expect (scenarios.read_file_bytes("big") else []).starts_with("RINGSTO2")
+
+    reads = "get 0\nget 1\nget 2\nget 3\nget 4\nget 6\n"
+    writes = "put 6 {"x".repeat(58)}\nput 3 di:0\ncommit\nget 2\nget 3\n"
+    expect run_command("run big", input: reads + writes)
+      == printed("ann:82\nbo:145\ncy:233\ndi:701\n\n\ncommitted\ncy:233\ndi:0\n")
+    expect run_command("get big 0 --version 2") == printed("ann:82")
+    expect run_command("copy db small --pages 2")
+      == failed(1, "page 2 has been written, so it can't be left out")
+    expect run_command("copy db ./db") == failed(1, "\"./db\": it already exists")
+  })
+}
