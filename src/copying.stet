@@ -3,15 +3,18 @@ import cli
 import io
 import ./layout { Layout, PageCount, PageSize, SlotCount }
 import ./recovery { Damaged }
+import ./rescue { Rescue }
 import ./rings { Versions }
 import ./slot_file { SlotFile }
 import ./store
 
-// Whatever is left out is the same as in the source.
+const list_piece_size = 1 << 16
+
 pub data Options {
-  pages: PageCount? = none,     // how many pages it has, if not as many as STORE
+  pages: PageCount? = none,  // how many pages it has, if not as many as STORE
   page_size: PageSize? = none,  // the most bytes that a page holds, if not as in STORE
-  slots: SlotCount? = none,     // how many versions a page keeps, if not as in STORE
+  slots: SlotCount? = none,  // how many versions a page keeps, if not as in STORE
+  rescue: Bool = false,  // copy a damaged STORE too, and list the pages that may have lost a commit
 }
 
 Options is cli.Cli
@@ -39,12 +42,18 @@ pub Misfit is Shown {
 }
 
 // A store that's being copied, and the version to take of each page. It keeps writers out.
-type Source { slots: SlotFile, versions: Versions }
+// Only a damaged one has a `rescue`.
+type Source { slots: SlotFile, versions: Versions, rescue: Rescue? = none }
 
-fn open_source(path: Path) -> Source {
+fn open_source(path: Path, may_rescue: Bool) -> Source {
   slots = store.open_flushed(path)
-  versions = recovery.recover(slots.scan())
-  Source { slots, versions }
+  pages = if may_rescue { slots.scan_remains() } else { slots.scan() }
+  recovered: Versions? = recovery.recover(pages) catch Damaged(_) { none }
+  if recovered is some(versions) and slots.has_right_size() { return Source { slots, versions } }
+  if not may_rescue { fail Damaged {} }
+
+  decided = rescue.decide(pages, slots.layout.slot_count)
+  Source { slots, versions: Versions.of(decided.kept) else fail Damaged {}, rescue: decided }
 }
 
 fn Source.read(self, page: Size) -> List<u8> {
@@ -72,9 +81,26 @@ fn Source.slot_bytes(self, shape: Layout, page: Size, slot: Size) -> List<u8> {
   }
 }
 
+// It doesn't use `io.with_stdout`, which would choose the exit code if the output were lost.
+fn print_list(decided: Rescue, page_count: Size) {
+  var lines = ""
+  for page in 0..page_count {
+    if decided.is_listed(page) {
+      lines.add("page {page}: kept version {decided.version(page)}\n")
+    }
+
+    if lines.size >= list_piece_size {
+      io.write_stdout(lines)
+      lines.clear()
+    }
+  }
+
+  if not lines.is_empty() { io.write_stdout(lines) }
+}
+
 // Makes a store at `to` with the committed version of each page of the one at `from`.
 pub fn copy_store(from: Path, to: Path, options: Options = Options {}) {
-  source = open_source(from)
+  source = open_source(from, options.rescue)
   shape = options.layout(source.slots.layout)
   source.check_fit(shape)
 
@@ -86,5 +112,8 @@ pub fn copy_store(from: Path, to: Path, options: Options = Options {}) {
     for page in 0..shape.page_count {
       for slot in 0..shape.slot_count { add(source.slot_bytes(shape, page, slot)) }
     }
+
+    // The file has no name yet, so there's no store unless its list has been printed.
+    if source.rescue is some(decided) { print_list(decided, source.slots.layout.page_count) }
   })
 }

@@ -31,7 +31,7 @@ type Command =
   | run(store: cli.File)  // run lines of input: put PAGE TEXT, get PAGE, commit, abort
   | inspect(store: cli.File)  // list the slots, their links and recovery's verdicts
   | salvage(store: cli.File, page: Size, version: Size)  // print a version from a damaged store
-  | copy(store: cli.File, new: cli.File, copying.Options)  // make a new store with the same pages
+  | copy(store: cli.File, new: cli.File, copying.Options)  // back up, grow or rescue a store
 
 data Create {
   pages: PageCount,            // how many pages it has

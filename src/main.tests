@@ -638,6 +638,7 @@ test "a copy and any other command act as if one ran after the other" with scena
     "put db -t 0=x -t 1=y -t 2=z",
     "copy db new",
     "copy new db",
+    "copy db new --rescue",
     "create new --pages 3",
     "put new -t 0=x",
     "get new 0",
@@ -724,5 +725,116 @@ test "an older store grows into one of the current format" with scenarios {
     expect run_command("copy db small --pages 2")
       == failed(1, "page 2 has been written, so it can't be left out")
     expect run_command("copy db ./db") == failed(1, "\"./db\": it already exists")
+  })
+}
+
+test "a rescue keeps what's known to have committed, and lists the rest" with scenarios {
+  scenarios.run(main, autostart: false, () => {
+    scenarios.write_file("db", ticket_store())
+    fill_bytes(5176, 1, 'c')
+    before = store_bytes()
+    expect run_command("copy db new") == damaged
+    expect run_command("copy db new --rescue")
+      == printed("page 1: kept version 1\npage 2: kept version 1\npage 3: kept version 1\n")
+    expect run_command("run new", input: "get 0\nget 1\nget 2\nget 3\nget 4\n")
+      == printed("ann:82\nbo:134\ncy:233\ndi:701\n\n")
+    expect store_bytes() == before
+  })
+}
+
+test "on a sound store a rescue is just a copy, even after a crash" with scenarios {
+  with_store(() => {
+    succeed("put db -t 1=unfinished -t 2=unfinished")
+    flip_byte(9216)
+    succeed("copy db plain")
+    succeed("copy db new --rescue")
+    expect scenarios.read_file_bytes("new") == scenarios.read_file_bytes("plain")
+  })
+}
+
+// Replaces the store with a copy of itself, and spoils the version of page 0 there.
+fn spoil_backup() {
+  succeed("copy db backup")
+  scenarios.write_file("db", scenarios.read_file_bytes("backup") else panic("it was just made"))
+  flip_byte(5176)
+}
+
+test "rescuing a backup with one spoiled page loses only that page" with scenarios {
+  with_store(() => {
+    spoil_backup()
+    expect run_command("copy db new --rescue") == printed("page 0: kept version 0\n")
+    expect copied_pages() == ["", "bo", ""]
+    succeed("put new -t 0=cy")
+    expect copied_pages() == ["cy", "bo", ""]
+  })
+}
+
+test "a store of the wrong size is rescued, and each page that's cut off is listed" with scenarios {
+  size = 4096 + 1024 * each(0..=7) + each(0, 1, 1023)
+  if size == 10_240 { return }
+  with_store(() => {
+    succeed("put db -t 1=cy")
+    var bytes = store_bytes()
+    bytes.grow_to(size, 0)
+    scenarios.write_file("db", bytes[..size])
+    expect run_command("copy db new")
+      == failed(3, "the store is damaged: its size isn't what its header says")
+
+    (list, pages): (List<(Int, Int)>, List<Text>) = match (size - 4096) / 1024 {
+      0..=2 => ([(0, 0), (1, 0), (2, 0)], ["", "", ""])
+      3 => ([(1, 2), (2, 0)], ["ann", "cy", ""])
+      4 | 5 => ([(2, 0)], ["ann", "cy", ""])
+      else => ([], ["ann", "cy", ""])
+    }
+
+    expect run_command("copy db new --rescue")
+      == printed(list.map(((page, version)) => "page {page}: kept version {version}\n").join(""))
+    expect copied_pages() == pages
+  })
+}
+
+test "a rescue that's refused lists nothing, and one that leaves a page out still lists it"
+    with scenarios {
+  with_store(() => {
+    spoil_backup()
+    flip_byte(9216)
+    expect run_command("copy note new --rescue")
+      == failed(3, "the file isn't a store, or its header is damaged")
+    expect run_command("copy db db --rescue") == failed(1, "\"db\": it already exists")
+    expect run_command("copy db gone/new --rescue")
+      == failed(1, "\"gone/new\": no such file or folder")
+    expect run_command("copy db new --rescue --page-size 1")
+      == failed(1, "page 1 has 2 bytes, which wouldn't fit")
+    expect has_no_copy()
+    expect run_command("copy db new --rescue --pages 2 --page-size 2")
+      == printed("page 0: kept version 0\npage 2: kept version 0\n")
+  })
+}
+
+test "a rescue whose list can't be printed makes no store" with scenarios {
+  with_store(() => {
+    spoil_backup()
+    process = start_command("copy db new --rescue")
+    process.close_output()
+    expect process.wait_for_exit(1s) == 1 and has_no_copy()
+  })
+}
+
+test "whatever fails, there's no rescued store without its list" with scenarios {
+  with_store(() => {
+    spoil_backup()
+    var answer = CommandResult {}
+    simulate(() => { answer = run_command("copy db new --rescue") })
+    scenarios.power_loss()
+    if answer.exit_code == 0 or not has_no_copy() {
+      expect answer.stdout == "page 0: kept version 0\n" and copied_pages() == ["", "bo", ""]
+    }
+  })
+}
+
+test "of two rescues into the same store, one is refused and lists nothing" with scenarios {
+  with_store(() => {
+    spoil_backup()
+    check_concurrent("copy db new --rescue", "copy db new --rescue", reads: every_copied_page)
   })
 }
