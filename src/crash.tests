@@ -3,6 +3,7 @@
 import io
 import random
 import system { FakeDisk }
+import ./copying
 import ./layout { Format, Layout, PageSize }
 import ./recovery { Damaged }
 import ./slot_file
@@ -64,6 +65,11 @@ fn run_history(edit rng: random.Rng, page_size: PageSize, writers: Size) -> Mode
   slot_file.create("db", Layout { page_count, page_size, slot_count: 2 + rng.below(2), format })
   empty = List.filled(page_count, List<u8>())
   var model = Model { certain: empty, previous: empty }
+  run_writers(edit model, edit rng, writers)
+  model
+}
+
+fn run_writers(edit model: Model, edit rng: random.Rng, writers: Size) {
   for _ in 0..writers {
     fault = rng.below(3)
     if fault == 1 { Disk.failing_changes = [rng.below(12)] }
@@ -81,8 +87,6 @@ fn run_history(edit rng: random.Rng, page_size: PageSize, writers: Size) -> Mode
       model.observe(store.open_to_read("db"), is_final: not Disk.has_lost_writes())
     }
   }
-
-  model
 }
 
 test "no history of failures loses a commit or shows part of one" (seed: u64) {
@@ -117,6 +121,22 @@ test "after any failures, a damaged sector is reported or undoes just the latest
       reader = store.open_to_read("damaged") catch Damaged(_) { continue }
       expect [model.certain, model.previous].has(reader.pages())
     }
+  }
+}
+
+test "a copy made after any failures reads as its source does, and survives more of them" (
+  seed: u64,
+) {
+  set_time_limit(120s)
+  var rng = random.new(seed)
+  var model = run_history(edit rng, page_size: 900, writers: 8)
+  for _ in 0..3 {
+    copying.copy_store("db", "backup", copying.Options { slots: 2 + rng.below(3) })
+    expect store.open_to_read("backup").pages() == store.open_to_read("db").pages()
+    Disk.restart(rng.below(1000))
+    io.rename("backup", "db")
+    model.observe(store.open_to_read("db"), is_final: true)
+    run_writers(edit model, edit rng, writers: 4)
   }
 }
 

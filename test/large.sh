@@ -6,6 +6,8 @@ set -eu
 head -c 16777216 /dev/urandom > noise
 "$PROGRAM" put wide -f 0=noise
 "$PROGRAM" get wide 0 | cmp - noise
+"$PROGRAM" copy wide wider --pages 2
+"$PROGRAM" get wider 0 | cmp - noise
 
 "$PROGRAM" create long --pages 100000 --page-size 400 --slots 2
 for text in old new; do
@@ -19,3 +21,12 @@ dd if=/dev/zero of=long bs=512 seek=$((8 + 2 * 99999)) count=1 conv=notrunc 2> /
 "$PROGRAM" put long -t 99999=later
 [ "$("$PROGRAM" get long 99998)" = old ]
 [ "$("$PROGRAM" inspect long | grep -c 'ring superseded')" = 99999 ]
+
+"$PROGRAM" copy long backup --page-size 5 --slots 3
+[ "$("$PROGRAM" get backup 99998) $("$PROGRAM" get backup 99999)" = 'old later' ]
+
+# A backup that's cut off after page 49,999 loses just the rest.
+truncate -s $((4096 + 3 * 512 * 50000)) backup
+"$PROGRAM" copy backup rescued --rescue > list
+seq -f 'page %g: kept version 0' 50000 99999 | cmp - list
+[ "$("$PROGRAM" get rescued 49999)" = old ]

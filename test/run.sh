@@ -58,6 +58,21 @@ expect_exit 0 "$PROGRAM" put link -f 0=noise
 expect_exit 0 "$PROGRAM" get far/db 0
 cmp noise out
 
+# A store isn't copied onto itself by any name, nor do copies in opposite directions hang.
+ln far/db twin
+for name in link far/db twin; do expect_exit 1 timeout 20 "$PROGRAM" copy link "$name"; done
+expect_exit 0 "$PROGRAM" copy db backup
+timeout 20 "$PROGRAM" copy backup db 2> /dev/null &
+expect_exit 1 timeout 20 "$PROGRAM" copy db backup
+expect_exit 1 wait $!
+
+# A rescue makes no store if its list is lost.
+truncate -s -1 backup
+expect_exit 1 sh -c '"$PROGRAM" copy backup rescued --rescue > /dev/full'
+[ ! -s rescued ]
+expect_exit 0 "$PROGRAM" copy backup rescued --rescue
+expect_text out 'page 3: kept version 1'
+
 expect_exit 1 "$PROGRAM" get missing 0
 expect_text err 'no such file or folder'
 
