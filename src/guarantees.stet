@@ -1,12 +1,15 @@
 // The proof that the commit protocol is right, for every history of commits, crashes and wipes.
 //
-// It uses the engine's own next_ring, slot_for, is_debris, wiped_slot and recover. What it assumes
-// of the disk and of the code that writes to it is all in `can_follow`. The claims in store.stet
-// hold that code to `is_ring` and `may_settle`.
-import ./recovery { Slot, Truth, recover, slot_for, stands_for, wiped_slot }
+// It uses the engine's own copied_slot, next_ring, slot_for, is_debris, wiped_slot and recover.
+// What it assumes of the disk and of the code that writes to it is all in `can_follow`. The claims
+// in store.stet hold that code to `is_ring` and `may_settle`.
+import ./recovery { Slot, Truth, copied_slot, recover, slot_for, stands_for, wiped_slot }
 import ./rings { Label, Versions }
 
 part guarantees_proofs, damage_proofs
+
+// A store as `copy` makes it, with these versions. If they're all 0, that's as `create` makes it.
+pub data Start { versions: Versions, pages: List<List<Slot>> }
 
 // An attempt to commit the pages in `written`, or a wipe if there are none. `versions` are those
 // that the engine starts from, and `after` is what the slots hold once it's over, however it ended.
@@ -17,19 +20,19 @@ pub data Event {
   after: List<List<Slot>>,
 }
 
-// After any history, recovery succeeds, and each page's version counts just the transactions whose
+// After any history, recovery succeeds, and each page has moved on by just the transactions whose
 // writes all landed. So one that's missing a write never shows, and one that finished always does.
-pub proof fn recovery_finds_what_finished(start: [List<Slot>], history: [Event]) {
-  require is_new(start), is_history(start, history), history.size > 0
-  claim recover(history[history.size - 1].after) succeeds
-  claim is_tally(recover(history[history.size - 1].after).by_page, start.size, history)
+pub proof fn recovery_finds_what_finished(start: Start, history: [Event]) {
+  require is_new(start), is_history(start, history)
+  claim recover(slots_after(start, history)) succeeds
+  claim is_tally(recover(slots_after(start, history)).by_page, start, history)
 
   history_is_true(start, history)
 }
 
 // The versions that a writer saves again, which are those with the store's total, include all of
 // the latest transaction that finished.
-pub proof fn the_latest_commit_has_the_total(start: [List<Slot>], history: [Event], latest: Size) {
+pub proof fn the_latest_commit_has_the_total(start: Start, history: [Event], latest: Size) {
   require is_new(start), is_history(start, history), is_latest_commit(history, latest)
   claim every label in history[latest].ring {
     has_landed(label, history[history.size - 1].after)
@@ -44,14 +47,14 @@ pub proof fn the_latest_commit_has_the_total(start: [List<Slot>], history: [Even
 // at some point in that history. So it never shows part of a transaction, or an unfinished one.
 // And it never goes back past a finished transaction whose writes are all still there.
 pub proof fn damage_never_shows_part_of_a_transaction(
-  start: [List<Slot>],
+  start: Start,
   history: [Event],
   damaged: List<List<Slot>>,
   shown: Versions,
 ) {
   require is_new(start), is_history(start, history), is_damage(start, history, damaged)
   require recover(damaged) returns _, recover(damaged) == shown
-  claim is_rollback(shown.by_page, start.size, history, damaged)
+  claim is_rollback(shown.by_page, start, history, damaged)
 
   damage_is_a_rollback(start, history, damaged, shown)
 }
@@ -59,7 +62,7 @@ pub proof fn damage_never_shows_part_of_a_transaction(
 // Nor does it take a run of damaged transactions for one crash. If it succeeds, then of all the
 // finished transactions that it undoes, at most one has any write left in the slots.
 pub proof fn damage_never_hides_two_transactions(
-  start: [List<Slot>],
+  start: Start,
   history: [Event],
   damaged: List<List<Slot>>,
   shown: Versions,
@@ -75,15 +78,46 @@ pub proof fn damage_never_hides_two_transactions(
   a_total_names_one_transaction(start, history, first, second)
 }
 
+// If it succeeds, each page shows its copied version or a later one, and that version is intact. So
+// losing a copied version that's its page's newest is always reported.
+pub proof fn damage_never_loses_a_copied_version(
+  start: Start,
+  history: [Event],
+  damaged: List<List<Slot>>,
+  shown: Versions,
+) {
+  require is_new(start), is_history(start, history), is_damage(start, history, damaged)
+  require recover(damaged) returns _, recover(damaged) == shown
+  claim every page, copied in start.versions.by_page {
+    copied == 0 or any slot in damaged[page] {
+      slot is :intact(label) and copied <= label.version == shown.by_page[page]
+    }
+  }
+
+  damage_is_a_rollback(start, history, damaged, shown)
+}
+
+// The claims above cover every store that `create` makes.
+pub proof fn a_blank_store_is_new(start: Start) {
+  require start.versions.by_page.size == start.pages.size
+  require every version in start.versions.by_page { version == 0 }
+  require every slots in start.pages {
+    slots.size >= 2 and every slot in slots { slot is :blank }
+  }
+
+  claim is_new(start) and start.versions.total == 0
+}
+
 // The claims above aren't empty: a crash that tears one of two writes is such a history, and
 // it can be damaged.
-pub proof fn a_torn_commit_is_a_history(versions: Versions, event: Event) {
+pub proof fn a_torn_commit_is_a_history(start: Start, versions: Versions, event: Event) {
+  require start.versions == versions, start.pages == [[:blank, :blank], [:blank, :blank]]
   require versions.by_page == [0, 0], event.versions == versions, event.written == [0, 1]
   require versions.next_ring(event.written) returns _,
     event.ring == versions.next_ring(event.written)
   require event.after == [[:blank, :intact(event.ring[0])], [:blank, :torn]]
-  claim is_history([[:blank, :blank], [:blank, :blank]], [event]) and not has_finished(event)
-  claim is_damage([[:blank, :blank], [:blank, :blank]], [event], [[:torn, :torn], [:blank, :blank]])
+  claim is_new(start) and is_history(start, [event]) and not has_finished(event)
+  claim is_damage(start, [event], [[:torn, :torn], [:blank, :blank]])
 }
 
 spec fn is_latest_commit(history: [Event], latest: Int) -> Bool {
@@ -95,15 +129,29 @@ spec fn is_latest_commit(history: [Event], latest: Int) -> Bool {
 }
 
 // Any slot may have lost what it held, or have gone back to a committed version that it once held.
-spec fn is_damage(start: [List<Slot>], history: [Event], damaged: [List<Slot>]) -> Bool {
+// But a copy hasn't had the first slot of every page turned into `create`'s mark.
+spec fn is_damage(start: Start, history: [Event], damaged: [List<Slot>]) -> Bool {
   sound = slots_after(start, history)
-  damaged.size == sound.size and every page, slots in damaged {
-    slots.size == sound[page].size and every at, slot in slots {
-      if slot is :intact(label) and slot != sound[page][at] {
-        is_in_place(label, page, at, slots.size) and was_committed(history, label)
+  damaged.size == sound.size
+    and (start.versions.total == 0 or any slots in damaged { slots.first() != :blank })
+    and every page, slots in damaged {
+      slots.size == sound[page].size and every at, slot in slots {
+        if slot is :intact(label) and slot != sound[page][at] {
+          is_in_place(label, page, at, slots.size) and was_shown(start, history, label)
+        }
       }
     }
-  }
+}
+
+// The store has had this version as a committed one.
+spec fn was_shown(start: Start, history: [Event], label: Label) -> Bool {
+  was_committed(history, label) or was_copied(start, label)
+}
+
+spec fn was_copied(start: Start, label: Label) -> Bool {
+  label.version > 0
+    and label.page < start.versions.by_page.size
+    and label == start.versions.copied_label(label.page)
 }
 
 spec fn is_in_place(label: Label, page: Int, at: Int, slot_count: Int) -> Bool {
@@ -127,14 +175,9 @@ spec fn is_one_transaction(history: [Event], first: Label, second: Label) -> Boo
 }
 
 // The versions are those after the first `count` events, and no later commit is still all there.
-spec fn is_rollback(
-  by_page: [Size],
-  page_count: Int,
-  history: [Event],
-  pages: [List<Slot>],
-) -> Bool {
+spec fn is_rollback(by_page: [Size], start: Start, history: [Event], pages: [List<Slot>]) -> Bool {
   any count in 0..=history.size {
-    is_tally(by_page, page_count, history[..count])
+    is_tally(by_page, start, history[..count])
       and every later in count..history.size { not has_survived(history[later], pages) }
   }
 }
@@ -145,29 +188,34 @@ spec fn has_survived(event: Event, pages: [List<Slot>]) -> Bool {
     and every label in event.ring { has_landed(label, pages) }
 }
 
-spec fn is_new(pages: [List<Slot>]) -> Bool {
-  every slots in pages {
-    slots.size >= 2 and every slot in slots { slot is :blank }
+spec fn is_new(start: Start) -> Bool {
+  start.versions.by_page.size == start.pages.size and every page, slots in start.pages {
+    slots.size >= 2
+      and every at, slot in slots { slot == copied_slot(start.versions, page, at, slots.size) }
   }
 }
 
 // Each event starts from the versions that have finished so far. The engine gets those from
 // recovery, by the claim above, or from its last commit, by the claims of `Versions.advance`.
-spec fn is_history(start: [List<Slot>], history: [Event]) -> Bool {
+spec fn is_history(start: Start, history: [Event]) -> Bool {
   event = history.last() else return true
   earlier = history[..history.size - 1]
   is_history(start, earlier)
-    and is_tally(event.versions.by_page, start.size, earlier)
+    and is_tally(event.versions.by_page, start, earlier)
     and can_follow(slots_after(start, earlier), event)
 }
 
-spec fn slots_after(start: [List<Slot>], history: [Event]) -> [List<Slot>] {
-  if history.last() is some(event) { event.after } else { start }
+spec fn slots_after(start: Start, history: [Event]) -> [List<Slot>] {
+  if history.last() is some(event) { event.after } else { start.pages }
 }
 
-spec fn is_tally(by_page: [Size], page_count: Int, history: [Event]) -> Bool {
-  by_page.size == page_count
-    and every page, version in by_page { version == commit_count(history, page) }
+spec fn is_tally(by_page: [Size], start: Start, history: [Event]) -> Bool {
+  by_page.size == start.pages.size
+    and every page, version in by_page { version == version_after(start, history, page) }
+}
+
+spec fn version_after(start: Start, history: [Event], page: Int) -> Int {
+  (start.versions.by_page.get(page) else 0) + commit_count(history, page)
 }
 
 spec fn commit_count(history: [Event], page: Int) -> Int {

@@ -37,10 +37,10 @@ spec fn next_truth(truth: Truth, event: Event) -> Truth {
   }
 }
 
-spec fn truth_after(start: [List<Slot>], history: [Event]) -> Truth {
+spec fn truth_after(start: Start, history: [Event]) -> Truth {
   event = history.last() else return Truth {
-    committed: start.map(_ => 0),
-    links_to_gap: start.map(_ => 0),
+    committed: start.versions.by_page,
+    links_to_gap: start.pages.map(_ => 0),
     unfinished_total: 0,
   }
 
@@ -100,12 +100,17 @@ proof fn crash_is_true(before: [List<Slot>], truth: Truth, event: Event) {
   }
 }
 
-proof fn history_is_true(start: [List<Slot>], history: [Event]) {
+proof fn start_is_true(start: Start) {
+  require is_new(start)
+  claim stands_for(start.pages, truth_after(start, []))
+}
+
+proof fn history_is_true(start: Start, history: [Event]) {
   require is_new(start), is_history(start, history)
   claim stands_for(slots_after(start, history), truth_after(start, history))
-  claim truth_after(start, history).committed.size == start.size
+  claim truth_after(start, history).committed.size == start.pages.size
   claim every page, version in truth_after(start, history).committed {
-    version == commit_count(history, page)
+    version == version_after(start, history, page)
   }
 
   if history.last() is some(event) {
@@ -120,10 +125,12 @@ proof fn history_is_true(start: [List<Slot>], history: [Event]) {
     } else {
       crash_is_true(before, truth, event)
     }
+  } else {
+    start_is_true(start)
   }
 }
 
-proof fn latest_commit_is_kept(start: [List<Slot>], history: [Event], latest: Int) {
+proof fn latest_commit_is_kept(start: Start, history: [Event], latest: Int) {
   require is_new(start), is_history(start, history), is_latest_commit(history, latest)
   claim every label in history[latest].ring {
     is_current(label, slots_after(start, history), truth_after(start, history))
@@ -134,10 +141,13 @@ proof fn latest_commit_is_kept(start: [List<Slot>], history: [Event], latest: In
   history_is_true(start, earlier)
   before = slots_after(start, earlier)
   truth = truth_after(start, earlier)
+  prove is_next(before, truth, event)
   if latest < earlier.size {
     latest_commit_is_kept(start, earlier, latest)
     prove truth_after(start, history).committed == truth.committed
   } else {
+    prove next_truth(truth, event).committed == advanced(truth.committed, event.written)
+    prove every label in event.ring { label.total == next_truth(truth, event).committed.sum() }
     prove every i, label in event.ring {
       is_current(label, event.after, next_truth(truth, event))
     } by {

@@ -143,6 +143,13 @@ pub fn recover(pages: [List<Slot>]) -> Versions fails Damaged {
     }
   }
 
+  // A page is shown as unwritten only if its first slot has never been used.
+  claim if succeeds {
+    every page, version in result.by_page {
+      if version == 0 { pages[page].first() == :blank }
+    }
+  }
+
   // No page goes back by more than one version from where a wipe's mark says that it had got.
   claim if succeeds {
     every page, slots in pages {
@@ -343,7 +350,10 @@ pub spec fn has_true_marks(slots: [Slot], version: Int) -> Bool {
 pub spec fn is_committed(page: Int, label: Label, truth: Truth) -> Bool {
   own = truth.committed.get(page) else return false
   next = truth.committed.get(label.next.page) else return false
-  label.version <= own and 0 < label.next.version <= next and label.total <= truth.committed.sum()
+  label.version <= own
+    and label.next.version <= next
+    and (label.next.version > 0 or (label.next.page == page and label.version > 0))
+    and label.total <= truth.committed.sum()
 }
 
 pub spec fn leads_to_gap(page: Int, label: Label, truth: Truth) -> Bool {

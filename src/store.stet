@@ -85,12 +85,7 @@ pub fn open_to_write(path: Path) -> Writer {
   // The file's name is on the disk before the first commit.
   claim if succeeds and result.reader.versions.total == 0 { io.sync_parent returned _ }
   claim if succeeds {
-    io.sync_parent returned _
-      or any SlotFile.scan(_) returned scanned {
-        any place: Place {
-          slot_at(scanned, place) is some(:intact(label)) and not label.is_copied()
-        }
-      }
+    io.sync_parent returned _ or any SlotFile.scan(_) returned scanned { was_written_to(scanned) }
   }
 
   slots = slot_file.open_to_write(path)
@@ -110,9 +105,17 @@ pub fn open_to_write(path: Path) -> Writer {
 
 // A store from `copy` has versions before its first commit.
 fn has_commit(pages: [List<Slot>], versions: Versions) -> Bool {
+  claim if result { versions.total > 0 and was_written_to(pages) }
+
   versions.total > 0 and pages.any(slots => {
     slots.any(slot => slot is :intact(label) and is_latest(label, versions))
   })
+}
+
+spec fn was_written_to(pages: [List<Slot>]) -> Bool {
+  any slots in pages {
+    any slot in slots { slot is :intact(label) and label.next.version > 0 }
+  }
 }
 
 // The latest commit wrote it. A copied version has the store's total too, until the first commit,
