@@ -196,3 +196,28 @@ proof fn damage_is_a_rollback(
   prove shows_survivors(shown.by_page, history, damaged)
   vouched_is_a_rollback(start, history, shown.by_page, damaged)
 }
+
+proof fn remains_are_true(start: Start, history: [Event], remains: List<List<Slot>>) {
+  require is_new(start), is_history(start, history), is_remains(start, history, remains)
+  claim recovery.has_true_remains(remains, truth_after(start, history))
+  claim every page, version in truth_after(start, history).committed {
+    version == version_after(start, history, page)
+  }
+
+  claim every page, slots in remains {
+    every slot in slots {
+      if slot is :intact(label) {
+        label.version > version_after(start, history, page) or was_shown(start, history, label)
+      }
+    }
+  }
+
+  history_is_true(start, history)
+  labels_are_known(start, history)
+  truth = truth_after(start, history)
+  prove every label: Label {
+    if was_shown(start, history, label) { recovery.is_committed(label.page, label, truth) }
+  } by {
+    committed_label_is_true(start, history, label)
+  }
+}

@@ -4,6 +4,7 @@
 // What it assumes of the disk and of the code that writes to it is all in `can_follow`. The claims
 // in store.stet hold that code to `is_ring` and `may_settle`.
 import ./recovery { Slot, Truth, copied_slot, recover, slot_for, stands_for, wiped_slot }
+import ./rescue { Rescue }
 import ./rings { Label, Versions }
 
 part guarantees_proofs, damage_proofs
@@ -97,6 +98,55 @@ pub proof fn damage_never_loses_a_copied_version(
   damage_is_a_rollback(start, history, damaged, shown)
 }
 
+// After any history and then any damage, which may also cut the file short, each version that a
+// rescue keeps is one that was committed. So it never keeps a write of an unfinished transaction.
+pub proof fn a_rescue_keeps_only_commits(
+  start: Start,
+  history: [Event],
+  remains: List<List<Slot>>,
+  slot_count: Size,
+  decided: Rescue,
+) {
+  require is_new(start), is_history(start, history), is_remains(start, history, remains)
+  require rescue.decide(remains, slot_count) returns _,
+    rescue.decide(remains, slot_count) == decided
+  claim every page, version in decided.kept {
+    version <= version_after(start, history, page) and rescue.is_there(remains[page], version)
+  }
+
+  claim every page, slots in remains {
+    every slot in slots {
+      if slot is :intact(label) and label.version == decided.kept[page] {
+        was_shown(start, history, label)
+      }
+    }
+  }
+
+  remains_are_true(start, history, remains)
+}
+
+// And a page that it doesn't list keeps its latest commit, unless one of that page's slots has been
+// changed into something that doesn't read as torn.
+pub proof fn a_rescue_lists_every_loss(
+  start: Start,
+  history: [Event],
+  remains: List<List<Slot>>,
+  slot_count: Size,
+  decided: Rescue,
+  page: Size,
+) {
+  require is_new(start), is_history(start, history), is_remains(start, history, remains)
+  require rescue.decide(remains, slot_count) returns _,
+    rescue.decide(remains, slot_count) == decided
+  require slots_after(start, history).get(page) is some(sound)
+    and sound.size == slot_count
+    and every at, slot in (remains.get(page) else []) { slot is :torn or sound.get(at) == slot }
+  claim decided.is_listed(page) or decided.version(page) == version_after(start, history, page)
+
+  history_is_true(start, history)
+  remains_are_true(start, history, remains)
+}
+
 // The claims above cover every store that `create` makes.
 pub proof fn a_blank_store_is_new(start: Start) {
   require start.versions.by_page.size == start.pages.size
@@ -141,6 +191,18 @@ spec fn is_damage(start: Start, history: [Event], damaged: [List<Slot>]) -> Bool
         }
       }
     }
+}
+
+// The same damage with no exception, and any of the slots at the end may have been cut off.
+spec fn is_remains(start: Start, history: [Event], remains: [List<Slot>]) -> Bool {
+  sound = slots_after(start, history)
+  remains.size <= sound.size and every page, slots in remains {
+    slots.size <= sound[page].size and every at, slot in slots {
+      if slot is :intact(label) and slot != sound[page][at] {
+        is_in_place(label, page, at, sound[page].size) and was_shown(start, history, label)
+      }
+    }
+  }
 }
 
 // The store has had this version as a committed one.

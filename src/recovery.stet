@@ -313,8 +313,12 @@ pub spec fn stands_for(pages: [List<Slot>], truth: Truth) -> Bool {
 
 // This much is still so after damage.
 pub spec fn has_true_labels(pages: [List<Slot>], truth: Truth) -> Bool {
-  truth.committed.size == pages.size
-    and truth.links_to_gap.size == pages.size
+  truth.committed.size == pages.size and has_true_remains(pages, truth)
+}
+
+// And this much even if the last pages are cut off.
+pub spec fn has_true_remains(pages: [List<Slot>], truth: Truth) -> Bool {
+  pages.size <= truth.committed.size == truth.links_to_gap.size
     and (every version in truth.committed { version >= 0 })
     and every page, slots in pages {
       every slot in slots {
@@ -365,7 +369,7 @@ pub spec fn leads_to_gap(page: Int, label: Label, truth: Truth) -> Bool {
     and label.next.version == next + 1
     and 0 <= from_next < from_here
     and label.total == truth.unfinished_total
-    and label.total <= truth.committed.sum() + truth.committed.size
+    and truth.committed.sum() < label.total <= truth.committed.sum() + truth.committed.size
 }
 
 // Every version that's later than the one shown has this total, and could have come next.

@@ -10,7 +10,7 @@ spec fn is_true_head(page: Int, found: Label?, truth: Truth) -> Bool {
     or leads_to_gap(page, label, truth)
 }
 
-spec fn has_true_label(page: Int, found: Label?, truth: Truth) -> Bool {
+pub spec fn has_true_label(page: Int, found: Label?, truth: Truth) -> Bool {
   label = found else return true
   is_committed(page, label, truth) or leads_to_gap(page, label, truth)
 }
@@ -18,8 +18,7 @@ spec fn has_true_label(page: Int, found: Label?, truth: Truth) -> Bool {
 // The verdict at the gap passes back along the links.
 proof fn gap_is_found(heads: [Label?], found: [Verdict], truth: Truth, page: Size) {
   require found.size == heads.size <= Size.max_items(),
-    truth.committed.size == heads.size,
-    truth.links_to_gap.size == heads.size
+    heads.size <= truth.committed.size == truth.links_to_gap.size
   require every each in 0..heads.size {
     has_true_label(each, heads[each], truth) and rings.follows_link(heads, found, each)
   }
@@ -29,14 +28,15 @@ proof fn gap_is_found(heads: [Label?], found: [Verdict], truth: Truth, page: Siz
   decreases truth.links_to_gap[page]
 
   if heads[page] is some(label)
+      and label.next.page < heads.size
       and heads[label.next.page] is some(next)
       and leads_to_gap(label.next.page, next, truth) {
     gap_is_found(heads, found, truth, label.next.page)
   }
 }
 
-proof fn gaps_are_found(heads: [Label?], found: [Verdict], truth: Truth) {
-  require truth.committed.size == heads.size, truth.links_to_gap.size == heads.size
+pub proof fn gaps_are_found(heads: [Label?], found: [Verdict], truth: Truth) {
+  require heads.size <= truth.committed.size == truth.links_to_gap.size
   require every page in 0..heads.size { has_true_label(page, heads[page], truth) }
   require rings.judge(heads) returns _, rings.judge(heads) == found
   claim every page in 0..heads.size {

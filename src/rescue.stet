@@ -2,7 +2,7 @@
 //
 // A transaction starts only once every unfinished write has been wiped, and its total is higher
 // than that of any that committed. So only the versions with the highest total can be unfinished.
-import ./recovery { Slot }
+import ./recovery { Slot, Truth, has_true_remains }
 import ./rings { Label }
 
 // The decisions on the pages that were scanned. The file may have been cut off before the others.
@@ -16,29 +16,140 @@ pub fn Rescue.is_listed(self, page: Size) -> Bool { @is_in_doubt.get(page) else 
 
 // A page with fewer slots than `slot_count` has had the rest cut off.
 pub fn decide(pages: [List<Slot>], slot_count: Size) -> Rescue {
+  claim result.kept.size == pages.size
+  claim every page, version in result.kept { is_there(pages[page], version) }
+
+  // Whatever has been lost, it keeps no version that wasn't committed.
+  claim every truth: Truth {
+    if has_true_remains(pages, truth) {
+      every page, version in result.kept { version <= truth.committed[page] }
+    }
+  }
+
+  claim keeps_enough(pages, result.kept)
+
+  // It lists just the pages that it should.
+  claim every page: Size {
+    result.is_listed(page)
+      == (page >= pages.size
+        or shows_loss(pages[page], slot_count, result.kept[page])
+        or has_later_link(pages, page, result.kept[page]))
+  }
+
   kept = newest_known(pages)
   Rescue { kept, is_in_doubt: find_doubts(pages, slot_count, kept) }
 }
 
+pub spec fn is_there(slots: [Slot], version: Int) -> Bool {
+  version == 0 or any slot in slots { slot is :intact(label) and label.version == version }
+}
+
+// No page falls below a version that was copied, or that a later transaction's version vouches for.
+spec fn keeps_enough(pages: [List<Slot>], kept: [Size]) -> Bool {
+  kept.size == pages.size and every page, slots in pages {
+    every slot in slots {
+      if slot is :intact(label)
+          and (label.next.version == 0 or has_total_above(pages, label.total))
+          and not has_stranger(pages, label) {
+        label.version <= kept[page]
+      }
+    }
+  }
+}
+
+spec fn has_total_above(pages: [List<Slot>], total: Int) -> Bool {
+  any slots in pages {
+    any slot in slots { slot is :intact(label) and label.total > total }
+  }
+}
+
+spec fn has_stranger(pages: [List<Slot>], label: Label) -> Bool {
+  any slot in (pages.get(label.next.page) else []) {
+    slot is :intact(named) and named.version == label.next.version and named.total != label.total
+  }
+}
+
+// A slot is torn or cut off, or has a version or a mark that's later than the one kept.
+pub spec fn shows_loss(slots: [Slot], slot_count: Int, kept: Int) -> Bool {
+  slots.size < slot_count or any slot in slots {
+    slot is :torn
+      or (slot is :intact(label) and label.version > kept)
+      or (slot is :vacated(reached) and reached > kept)
+  }
+}
+
+pub spec fn has_later_link(pages: [List<Slot>], page: Int, kept: Int) -> Bool {
+  any slots in pages { links_past(slots, page, kept) }
+}
+
+spec fn links_past(slots: [Slot], page: Int, kept: Int) -> Bool {
+  any slot in slots {
+    slot is :intact(label) and label.next.page == page and label.next.version > kept
+  }
+}
+
 // Returns each page's newest intact version that's known to have committed.
 fn newest_known(pages: [List<Slot>]) -> List<Size> {
+  claim keeps_enough(pages, result)
+  claim every page, version in result { is_there(pages[page], version) }
+  claim every truth: Truth {
+    if has_true_remains(pages, truth) {
+      every page, version in result { version <= truth.committed[page] }
+    }
+  }
+
   latest = latest_total(pages)
   heads = pages.map(slots => head_with_total(slots, latest))
   verdicts = rings.judge(heads)
-  List.filled_by(pages.size, page => {
-    var newest: Size = 0
-    for slot in pages[page] {
-      :intact(label) = slot else continue
-      has_whole_ring = heads[page] == label and verdicts[page] is :closed
-      is_known = label.is_copied() or label.total < latest or has_whole_ring
-      if is_known and not names_a_stranger(pages, label) { newest = max(newest, label.version) }
+  prove every truth: Truth {
+    if has_true_remains(pages, truth) {
+      every page in 0..pages.size {
+        if heads[page] is some(label) and label.version > truth.committed[page] {
+          verdicts[page] is :unfinished
+        }
+      }
     }
+  } by {
+    recovery.gaps_are_found(heads, verdicts, truth)
+  }
 
-    newest
+  List.filled_by(pages.size, page => {
+    in_ring = if verdicts[page] is :closed { heads[page] } else { none }
+    newest_in(pages, pages[page], latest, in_ring)
   })
 }
 
+// `in_ring` is the page's version from the latest transaction, if all of that ring is intact.
+fn newest_in(pages: [List<Slot>], slots: [Slot], latest: Size, in_ring: Label?) -> Size {
+  claim result == 0 or any slot in slots {
+    slot is :intact(label) and label.version == result and is_known(label, latest, in_ring)
+  }
+
+  claim every slot in slots {
+    if slot is :intact(label) and is_known(label, latest, in_ring) {
+      label.version <= result or has_stranger(pages, label)
+    }
+  }
+
+  var newest: Size = 0
+  for slot in slots {
+    :intact(label) = slot else continue
+    if is_known(label, latest, in_ring) and not names_a_stranger(pages, label) {
+      newest = max(newest, label.version)
+    }
+  }
+
+  newest
+}
+
+fn is_known(label: Label, latest: Size, in_ring: Label?) -> Bool {
+  in_ring == label or label.total < latest or label.is_copied()
+}
+
 fn latest_total(pages: [List<Slot>]) -> Size {
+  claim not has_total_above(pages, result)
+  claim result == 0 or has_total_above(pages, result - 1)
+
   var latest: Size = 0
   for slots in pages {
     for slot in slots {
@@ -65,13 +176,31 @@ fn names_a_stranger(pages: [List<Slot>], label: Label) -> Bool {
 
 fn find_doubts(pages: [List<Slot>], slot_count: Size, kept: [Size]) -> List<Bool> {
   require kept.size == pages.size
+  claim result.size == pages.size
+  claim every page, version in kept {
+    result[page]
+      == (shows_loss(pages[page], slot_count, version) or has_later_link(pages, page, version))
+  }
 
   var is_in_doubt = List.filled_by(pages.size, page => {
     pages[page].size < slot_count or pages[page].any(slot => may_be_later(slot, kept[page]))
   })
 
-  for slots in pages {
-    for slot in slots {
+  for from, slots in pages {
+    invariant every page, version in kept {
+      is_in_doubt[page]
+        == (shows_loss(pages[page], slot_count, version)
+          or has_later_link(pages[..from], page, version))
+    }
+
+    for at, slot in slots {
+      invariant every page, version in kept {
+        is_in_doubt[page]
+          == (shows_loss(pages[page], slot_count, version)
+            or has_later_link(pages[..from], page, version)
+            or links_past(slots[..at], page, version))
+      }
+
       :intact(label) = slot else continue
       if kept.get(label.next.page) is some(version) and label.next.version > version {
         is_in_doubt[label.next.page] = true
