@@ -46,6 +46,20 @@ pub Misfit is Shown {
 type Source { slots: SlotFile, versions: Versions, rescue: Rescue? = none }
 
 fn open_source(path: Path, may_rescue: Bool) -> Source {
+  claim never uses files except [files.read, io.File.lock, io.File.sync]
+  claim before io.File.read_at(file, _, _) {
+    io.File.lock(file, _, _) returned _ and io.File.sync called
+  }
+
+  // It takes the versions that recovery finds, or else, if it may, those that a rescue keeps.
+  claim if succeeds {
+    if result.rescue is some(decided) {
+      may_rescue and rescue.decide returned decided and result.versions.by_page == decided.kept
+    } else {
+      recovery.recover returned result.versions
+    }
+  }
+
   slots = store.open_flushed(path)
   pages = if may_rescue { slots.scan_remains() } else { slots.scan() }
   recovered: Versions? = recovery.recover(pages) catch Damaged(_) { none }
@@ -61,6 +75,10 @@ fn Source.read(self, page: Size) -> List<u8> {
 }
 
 fn Source.check_fit(self, shape: Layout) {
+  claim if succeeds {
+    every page, version in @versions.by_page { version == 0 or page < shape.page_count }
+  }
+
   has_smaller_pages = shape.page_size < @slots.layout.page_size
   for page, version in @versions.by_page {
     if version == 0 { continue }
@@ -74,6 +92,26 @@ fn Source.check_fit(self, shape: Layout) {
 
 // The bytes of one slot of the copy.
 fn Source.slot_bytes(self, shape: Layout, page: Size, slot: Size) -> List<u8> {
+  require shape.format is :marked
+
+  // They read back as the slot that the model in guarantees.stet starts from.
+  claim if succeeds {
+    result.size == shape.slot_size()
+      and shape.classify(page, slot, result)
+        == recovery.copied_slot(@versions, page, slot, shape.slot_count)
+  }
+
+  // A version has the contents that it has in the source.
+  claim never uses files except [files.read]
+  claim every file: List<u8> {
+    if succeeds
+        and io.holds(@slots.file.name, file)
+        and shape.decode_slot(page, slot, result) is some(found)
+        and shape.classify(page, slot, result) is :intact(_) {
+      slot_file.has_version(@slots.layout, file, page, found.label.version, found.contents)
+    }
+  }
+
   match recovery.copied_slot(@versions, page, slot, shape.slot_count) {
     :intact(label) => shape.encode_slot(label, @read(page))
     :vacated(reached) => shape.vacated_slot(reached)
@@ -100,6 +138,12 @@ fn print_list(decided: Rescue, page_count: Size) {
 
 // Makes a store at `to` with the committed version of each page of the one at `from`.
 pub fn copy_store(from: Path, to: Path, options: Options = Options {}) {
+  // It changes no file but by making the new store, which has room for every written page's number.
+  claim never uses files except [files.read, io.File.lock, io.File.sync, slot_file.create_with]
+  claim before slot_file.create_with(path, shape, _) {
+    path == to and shape.format is :marked and Source.check_fit(_, shape) returned _
+  }
+
   source = open_source(from, options.rescue)
   shape = options.layout(source.slots.layout)
   source.check_fit(shape)

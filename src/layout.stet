@@ -218,6 +218,8 @@ pub fn Layout.blank_slot(self) -> List<u8> {
 
 // What `copy` puts in the other slots of a page that's at this version.
 pub fn Layout.vacated_slot(self, reached: Size) -> List<u8> {
+  claim result.size == @slot_size() and result.starts_with(@format.vacated(reached))
+
   concat([@format.vacated(reached), List.filled(@slot_size() - label_size, u8(0))])
 }
 

@@ -15,8 +15,7 @@ claim never uses files except [
   files.read,
   io.File.lock,
   io.File.sync,
-  slot_file.create,
-  copying.copy_store,
+  slot_file.create_with,
   store.open_to_write,
   Writer.commit,
 ]
