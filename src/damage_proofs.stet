@@ -102,9 +102,6 @@ proof fn vouched_is_the_copy(start: Start, by_page: [Size]) {
   require is_new(start), by_page.size == start.pages.size, is_vouched_for(by_page, start, [])
   require start.versions.total == 0 or any version in by_page { version > 0 }
   claim is_tally(by_page, start, [])
-
-  prove every page, version in by_page { version <= start.versions.by_page[page] }
-  prove start.versions.by_page.sum() <= by_page.sum()
 }
 
 proof fn vouched_is_a_rollback(
@@ -193,6 +190,8 @@ proof fn damage_is_a_rollback(
 
   // These two are all that the induction needs to know about recovery.
   prove is_vouched_for(shown.by_page, start, history)
+
+  // So it goes back no further than it must.
   prove shows_survivors(shown.by_page, history, damaged)
   vouched_is_a_rollback(start, history, shown.by_page, damaged)
 }

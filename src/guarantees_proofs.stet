@@ -100,11 +100,6 @@ proof fn crash_is_true(before: [List<Slot>], truth: Truth, event: Event) {
   }
 }
 
-proof fn start_is_true(start: Start) {
-  require is_new(start)
-  claim stands_for(start.pages, truth_after(start, []))
-}
-
 proof fn history_is_true(start: Start, history: [Event]) {
   require is_new(start), is_history(start, history)
   claim stands_for(slots_after(start, history), truth_after(start, history))
@@ -125,8 +120,6 @@ proof fn history_is_true(start: Start, history: [Event]) {
     } else {
       crash_is_true(before, truth, event)
     }
-  } else {
-    start_is_true(start)
   }
 }
 

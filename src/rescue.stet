@@ -187,12 +187,6 @@ fn find_doubts(pages: [List<Slot>], slot_count: Size, kept: [Size]) -> List<Bool
   })
 
   for from, slots in pages {
-    invariant every page, version in kept {
-      is_in_doubt[page]
-        == (shows_loss(pages[page], slot_count, version)
-          or has_later_link(pages[..from], page, version))
-    }
-
     for at, slot in slots {
       invariant every page, version in kept {
         is_in_doubt[page]
