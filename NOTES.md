@@ -3,9 +3,9 @@
 ## Open questions
 - What if the disk undoes a wipe, and so brings back a write of an unfinished transaction? The ticket
   for `copy` counts that write as committed once a later transaction is there, but rule 10 forbids
-  copying it. For now a rescue leaves out a version whose link names one from another transaction,
-  and lists its page. Where no link gives it away, nothing in the file does, and `get` can show it
-  too. Is that a limit that you accept?
+  copying it. For now a rescue leaves out a version whose link names another transaction's write, and
+  lists its page. That catches only some cases. The store may also look sound, and then `get` shows
+  the write, as it always has, and `copy` keeps it. Is that a limit that you accept?
 
 ## Rules that must always hold
 1. A transaction that is missing any of its writes stays invisible, through all later commits and

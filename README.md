@@ -20,15 +20,43 @@ closed ring shows that the transaction finished. A commit is one write for each 
 
 | Command | What it does |
 |-|-|
-| `create STORE --pages N` | Makes a store, whose size is then fixed. `--page-size` is 4,000 bytes by default, and at most 16 MiB. `--slots` is 3 by default, and from 2 to 32. |
+| `create STORE --pages N` | Makes a store, whose size only a `copy` can change. `--page-size` is 4,000 bytes by default, and at most 16 MiB. `--slots` is 3 by default, and from 2 to 32. |
 | `put STORE -t PAGE=TEXT -f PAGE=FILE …` | Commits one transaction. |
 | `get STORE PAGE` | Prints a page's bytes, or with `--version N` an earlier version that's still kept. |
 | `run STORE` | Runs lines of input: `put PAGE TEXT`, `get PAGE`, `commit` and `abort`. `%XX` in a text is any byte. Use it for many commits, or to read and write with nobody in between. |
 | `inspect STORE` | Lists the slots, their links and recovery's verdicts. |
 | `salvage STORE PAGE VERSION` | Prints any intact version from a damaged store, committed or not, even if the file is cut short. |
+| `copy STORE NEW` | Makes a new store with each page's committed contents and version number, and no earlier versions. `--pages`, `--page-size` and `--slots` default to STORE's. `--rescue` copies a damaged store too. |
 
 It exits with 1 for a refusal or an I/O error, 2 for a wrong command line, 3 for a damaged store,
 and 4 if a commit may have happened without being reported. Stet code can use src/store.stet.
+
+## Backing up, growing and rescuing
+Back up with `copy`, and not `cp`. It waits for any writer, and other readers go on meanwhile. NEW
+appears whole or not at all, replaces only an empty file, and is on the disk when `copy` succeeds.
+
+    ringstore copy db backup
+
+To grow a store, stop its writers, since they'd go on committing to the old file. A copy can be
+smaller too, if every written page still fits.
+
+    ringstore copy db bigger --pages 100 --page-size 8000 && mv bigger db
+
+To rescue a damaged store, or one of the wrong size, copy it and keep the list:
+
+    dd if=/dev/zero of=backup bs=4096 seek=2 count=1 conv=notrunc    # spoils page 0
+    ringstore copy backup rescued --rescue    # page 0: kept version 0
+    ringstore get rescued 1                   # bo:5
+
+Each page gets its newest intact version that's known to have committed, because its whole ring is
+intact, some intact version is from a later transaction, or `copy` wrote it. A page with none is left
+unwritten, at version 0. A page is listed if one of its slots is torn or cut off, or if a version, a
+link or a mark shows a later version than the one kept. The new store is sound, but may hold part of
+a transaction, so check the listed pages. If the list can't be printed, no store is made. On a sound
+store `--rescue` changes nothing.
+
+Copying a store of a million small pages (1 GB) took 3 s and 180 MB, and one of 60 pages of 16 MiB
+took 5 s and 35 MB.
 
 ## How recovery decides
 Opening a store reads all of it, and follows the links from each page's newest version. It compares
@@ -47,6 +75,9 @@ further, or if a version that's shown counts one that's missing.
 
 `create` marks every slot as unwritten, so a zeroed slot is torn, just like one that's full of noise.
 
+A copied version is in no ring. It links to version 0 of its own page, so `inspect` shows it as
+superseded, and the page's other slots have a wipe's mark. So losing it never looks like a crash.
+
 A write takes its page's oldest slot, which no decision depends on. Before its first commit, a
 writer wipes what's left of any unfinished transaction, writes the latest commit again in case its
 flush had failed, and flushes. So a lone `put` costs two flushes, and N commits in a `run` cost
@@ -55,9 +86,9 @@ pages (1 GB) took 0.3 s and 180 MB.
 
 ## What's proved
 **The protocol.** These are proved of the engine's own code for rings, slot choice and recovery, on
-the model of the slots in src/guarantees.stet.
+the model of the slots in src/guarantees.stet. A history starts from what `create` or `copy` makes.
 - After any history of commits and wipes, in which any write may land, tear or be lost, recovery
-  succeeds, and each page's version number counts just the transactions whose writes all landed.
+  succeeds, and each page has moved on by just the transactions whose writes all landed.
   So an unfinished transaction never counts, a finished one always does however much of its ring is
   overwritten, and no reuse of a slot changes a decision.
 - If any slots are then destroyed, or go back to older committed versions, recovery either reports
@@ -65,7 +96,16 @@ the model of the slots in src/guarantees.stet.
   part of a transaction. It never goes back past a transaction whose writes are all still there.
 - If it undoes several finished transactions without reporting damage, at most one of them has any
   write left intact.
+- Unless it reports damage, every copied page shows its copied version or a later one, intact.
 - Recovery never panics or hangs, whatever the slots hold.
+
+**A rescue,** after any such history and damage, which may also cut the file short.
+- Each version that it keeps is intact and was committed.
+- It lists just the pages that the rule above gives. If a page's slots are only torn, cut off or left
+  alone, that page is listed or keeps its latest commit.
+- It keeps no less than a version that `copy` wrote, or that's from before some intact version's
+  transaction, unless that version links to another transaction's write. That it keeps the latest
+  transaction when its ring is whole is only tested.
 
 **The writes are the model's.**
 - A commit writes only its transaction's ring: each page's next version, with its link, its total
@@ -79,6 +119,9 @@ the model of the slots in src/guarantees.stet.
   version is the very bytes that it read there.
 - No two slots overlap, and each of those writes stays in its own, however little of it arrives. If
   it all arrives, the slot reads as it was meant to.
+- `copy` takes the versions that recovery finds, or with `--rescue` those that a rescue keeps. The
+  bytes that it makes for a slot read back as the model's, with the contents that STORE has for that
+  version. It changes no file but by making NEW, and only if `--pages` covers every written page.
 - The command changes files only by creating a store, opening one to write, and committing. `put`
   succeeds, and `run` answers a `commit`, only after a commit has succeeded.
 
@@ -105,6 +148,10 @@ the model of the slots in src/guarantees.stet.
 - The model's slots have labels and no contents. So a read is proved to return what's in the right
   slot, and a commit to put the right bytes there, but not that the disk keeps them in between.
 - A history in the model has no damage before its end. Using a store after that is only tested.
+- What's proved of recovery on a damaged copy assumes that the first slots of its pages don't all
+  read as `create`'s mark.
+- The model's disk never undoes a wipe. One that does can bring back an unfinished write, which `get`
+  may show and `copy` may keep. NOTES.md has that as an open question.
 - Outside recovery, they say nothing of a call that panics, as a commit would after 2^56 writes.
 
 ## What's only tested
@@ -120,6 +167,9 @@ the model of the slots in src/guarantees.stet.
 - That the locks make commands take turns, and that `run` doesn't hold up its feeder while it waits
   to report a line that it can't parse.
 - That `create` makes a file of blank slots, whole or not at all, and replaces no store.
+- That `copy` does the same with its slots, puts them in order, refuses contents that wouldn't fit,
+  never waits forever for another copy, and makes no store without printing a rescue's list.
+- That a copy's first commit costs what a new store's does.
 - That the store's name is on the disk before its first commit.
 - How the command reads its arguments and input, what it prints, and its exit codes. That includes
   `inspect` and `salvage`.
@@ -135,8 +185,11 @@ These limits are decided, and aren't open questions.
   back to an earlier version, or to being unwritten, unless another page's version gives that away.
   With two slots, a crash and one zeroed slot can empty a page. Their wipes note no version either,
   so a page can silently go back two versions if a writer opens the store between the two losses.
-  To be rid of both limits, copy the pages into a new store.
-- `inspect` and `salvage` need an intact header, and a disk that can read the whole file.
+  To be rid of both limits, `copy` the store.
+- `inspect`, `salvage` and a rescue need an intact header, and a disk that can read the whole file.
+- A rescue can leave a lost commit unlisted where the disk put a slot's older bytes back, or zeroed a
+  slot of an older store. And damage that looks just like a crash leaves a store sound, so a rescue
+  lists nothing.
 - It assumes that a power cut leaves each 512-byte sector old or new. A writer writes the latest
   commit again as it opens, so a disk that garbles a sector just then can lose that transaction.
 - `run` holds the store from its first `get` or `commit` until its input ends. So a command that
