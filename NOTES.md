@@ -1,11 +1,11 @@
 # Notes
 
 ## Open questions
-- What if the disk undoes a wipe, and so brings back a write of an unfinished transaction? The ticket
-  for `copy` counts that write as committed once a later transaction is there, but rule 10 forbids
-  copying it. For now a rescue leaves out a version whose link names another transaction's write, and
-  lists its page. That catches only some cases. The store may also look sound, and then `get` shows
-  the write, as it always has, and `copy` keeps it. Is that a limit that you accept?
+- What if the disk undoes a wipe, and so brings back a write of an unfinished transaction? The
+  ticket for `copy` counts that write as committed once a later transaction is there, but rule 10
+  forbids copying it. For now a rescue leaves out a version whose link names another transaction's
+  write, and lists its page. That catches only some cases. The store may also look sound, and then
+  `get` shows the write, as it always has, and `copy` keeps it. Is that a limit that you accept?
 
 ## Rules that must always hold
 1. A transaction that is missing any of its writes stays invisible, through all later commits and
@@ -57,8 +57,8 @@ transaction, and the rescue's list is how I'm told.
   whole.
 - `copy` is a reader of STORE until NEW is made. It reports a fault in STORE first, then a page that
   wouldn't fit, and then a fault in NEW. So a damaged store that's copied onto itself gives 3.
-- `copy` refuses a NEW that isn't empty without waiting for its turn there. That covers STORE itself,
-  by any name.
+- `copy` refuses a NEW that isn't empty without waiting for its turn there. That covers STORE
+  itself, by any name.
 - The first commit to a copy writes no copied version again, and flushes the file's name.
 - A rescue prints its list just before NEW takes its name, so the list counts only if it then exits
   with 0. Commands on NEW wait until the list has been taken, so its reader mustn't wait for them.

@@ -49,11 +49,11 @@ To rescue a damaged store, or one of the wrong size, copy it and keep the list:
     ringstore get rescued 1                   # bo:5
 
 Each page gets its newest intact version that's known to have committed, because its whole ring is
-intact, some intact version is from a later transaction, or `copy` wrote it. A page with none is left
-unwritten, at version 0. A page is listed if one of its slots is torn or cut off, or if a version, a
-link or a mark shows a later version than the one kept. The new store is sound, but may hold part of
-a transaction, so check the listed pages. If the list can't be printed, no store is made. On a sound
-store `--rescue` changes nothing.
+intact, some intact version is from a later transaction, or `copy` wrote it. A page with none is
+left unwritten, at version 0. A page is listed if one of its slots is torn or cut off, or if a
+version, a link or a mark shows a later version than the one kept. The new store is sound, but may
+hold part of a transaction, so check the listed pages. If the list can't be printed, no store is
+made. On a sound store `--rescue` changes nothing.
 
 Copying a store of a million small pages (1 GB) took 3 s and 180 MB, and one of 60 pages of 16 MiB
 took 5 s and 35 MB.
@@ -101,8 +101,8 @@ the model of the slots in src/guarantees.stet. A history starts from what `creat
 
 **A rescue,** after any such history and damage, which may also cut the file short.
 - Each version that it keeps is intact and was committed.
-- It lists just the pages that the rule above gives. If a page's slots are only torn, cut off or left
-  alone, that page is listed or keeps its latest commit.
+- It lists just the pages that the rule above gives. If a page's slots are only torn, cut off or
+  left alone, that page is listed or keeps its latest commit.
 - It keeps no less than a version that `copy` wrote, or that's from before some intact version's
   transaction, unless that version links to another transaction's write. That it keeps the latest
   transaction when its ring is whole is only tested.
@@ -149,9 +149,9 @@ the model of the slots in src/guarantees.stet. A history starts from what `creat
   slot, and a commit to put the right bytes there, but not that the disk keeps them in between.
 - A history in the model has no damage before its end. Using a store after that is only tested.
 - What's proved of recovery on a damaged copy assumes that the first slots of its pages don't all
-  read as `create`'s mark.
-- The model's disk never undoes a wipe. One that does can bring back an unfinished write, which `get`
-  may show and `copy` may keep. NOTES.md has that as an open question.
+  read as `create`'s mark. If every slot did, the file would be just what `create` makes.
+- The model's disk never undoes a wipe. One that does can bring back an unfinished write, which
+  `get` may show and `copy` may keep. NOTES.md has that as an open question.
 - Outside recovery, they say nothing of a call that panics, as a commit would after 2^56 writes.
 
 ## What's only tested
@@ -169,6 +169,7 @@ the model of the slots in src/guarantees.stet. A history starts from what `creat
 - That `create` makes a file of blank slots, whole or not at all, and replaces no store.
 - That `copy` does the same with its slots, puts them in order, refuses contents that wouldn't fit,
   never waits forever for another copy, and makes no store without printing a rescue's list.
+- That `copy` gives recovery and a rescue the slots that the file has, even if it's cut short.
 - That a copy's first commit costs what a new store's does.
 - That the store's name is on the disk before its first commit.
 - How the command reads its arguments and input, what it prints, and its exit codes. That includes
@@ -187,12 +188,12 @@ These limits are decided, and aren't open questions.
   so a page can silently go back two versions if a writer opens the store between the two losses.
   To be rid of both limits, `copy` the store.
 - `inspect`, `salvage` and a rescue need an intact header, and a disk that can read the whole file.
-- A rescue can leave a lost commit unlisted where the disk put a slot's older bytes back, or zeroed a
-  slot of an older store. And damage that looks just like a crash leaves a store sound, so a rescue
-  lists nothing.
+- A rescue can leave a lost commit unlisted where the disk put a slot's older bytes back, or zeroed
+  a slot of an older store. And damage that looks just like a crash leaves a store sound, so a
+  rescue lists nothing.
 - It assumes that a power cut leaves each 512-byte sector old or new. A writer writes the latest
   commit again as it opens, so a disk that garbles a sector just then can lose that transaction.
 - `run` holds the store from its first `get` or `commit` until its input ends. So a command that
   feeds it has to be done with that store by then, or each may wait for the other forever.
-- After a failed flush, `get` may show a commit that a power cut then undoes. Any `run` or `put`
-  settles it.
+- After a failed flush, `get` may show, and `copy` may keep, a commit that a power cut then undoes.
+  Any `run` or `put` settles it.
