@@ -1,11 +1,7 @@
 # Notes
 
 ## Open questions
-- What if the disk undoes a wipe, and so brings back a write of an unfinished transaction? The
-  ticket for `copy` counts that write as committed once a later transaction is there, but rule 10
-  forbids copying it. For now a rescue leaves out a version whose link names another transaction's
-  write, and lists its page. That catches only some cases. The store may also look sound, and then
-  `get` shows the write, as it always has, and `copy` keeps it. Is that a limit that you accept?
+None.
 
 ## Rules that must always hold
 1. A transaction that is missing any of its writes stays invisible, through all later commits and
@@ -28,7 +24,8 @@
 
 Damage that looks just like a crash, and README.md's limits on older stores, are the only exceptions
 to rules 2 and 5 on a disk that's as README.md assumes. A rescued store may hold part of a committed
-transaction, and the rescue's list is how I'm told.
+transaction, and the rescue's list is how I'm told. A disk that undoes a flushed wipe can bring back
+an unfinished write, against rules 1, 5 and 10, and I accept that.
 
 ## Other rules
 - Pages are numbered from 0. One that has never been written is empty, and is at version 0.

@@ -150,8 +150,7 @@ the model of the slots in src/guarantees.stet. A history starts from what `creat
 - A history in the model has no damage before its end. Using a store after that is only tested.
 - What's proved of recovery on a damaged copy assumes that the first slots of its pages don't all
   read as `create`'s mark. If every slot did, the file would be just what `create` makes.
-- The model's disk never undoes a wipe. One that does can bring back an unfinished write, which
-  `get` may show and `copy` may keep. NOTES.md has that as an open question.
+- The model's disk never undoes a flushed wipe.
 - Outside recovery, they say nothing of a call that panics, as a commit would after 2^56 writes.
 
 ## What's only tested
@@ -191,6 +190,9 @@ These limits are decided, and aren't open questions.
 - A rescue can leave a lost commit unlisted where the disk put a slot's older bytes back, or zeroed
   a slot of an older store. And damage that looks just like a crash leaves a store sound, so a
   rescue lists nothing.
+- A disk that undoes a flushed wipe can bring back an unfinished write, which `get` may show and
+  `copy` may keep. A rescue leaves out a version whose link names another transaction's write, and
+  lists its page, but that catches only some cases.
 - It assumes that a power cut leaves each 512-byte sector old or new. A writer writes the latest
   commit again as it opens, so a disk that garbles a sector just then can lose that transaction.
 - `run` holds the store from its first `get` or `commit` until its input ends. So a command that
