@@ -21,6 +21,9 @@ None.
 10. No copy, rescued or not, holds a write of an unfinished transaction.
 11. Within README.md's limits, every page that a rescue doesn't list has its latest committed
     contents.
+12. After `forget` succeeds, nothing that the page used to hold can be got from the file, whether it
+    was committed or not, and even after a power cut.
+13. `forget` changes no page's current contents or version number, however it ends.
 
 Damage that looks just like a crash, and README.md's limits on older stores, are the only exceptions
 to rules 2 and 5 on a disk that's as README.md assumes. A rescued store may hold part of a committed
@@ -61,3 +64,8 @@ an unfinished write, against rules 1, 5 and 10, and I accept that.
   with 0. Commands on NEW wait until the list has been taken, so its reader mustn't wait for them.
 - A rescue checks the fit of the versions that it keeps. It lists a page that `--pages` leaves out
   just as it would any other.
+- `forget` is a writer. It settles the store as `put` does, even if it then refuses the page.
+- A `forget` that fails or is stopped may have erased any of the page's earlier versions, or only
+  hidden them. A disk error gives 1, and never 4. Running it again finishes the job.
+- `forget` leaves a wipe's mark in each of the page's other slots. The page then has no version to
+  go back to, so damage to the transaction that last wrote it is reported, even if that's the latest.
