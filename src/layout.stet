@@ -7,8 +7,9 @@
 //           contents, zeros up to the slot's size
 //
 // A checksum is the XXH64 of the rest of its header or slot. A slot's seven numbers are its label.
-// `create`, `copy` and wipes fill a label with one of the marks below. In the marked format, a
-// vacated label ends with its page's committed version, and then that number with its bits flipped.
+// `create`, `copy`, `forget` and wipes fill a label with one of the marks below. In the marked
+// format, a vacated label ends with its page's committed version, and then that number with its
+// bits flipped.
 import xxh
 import ./recovery { Slot, slot_for }
 import ./rings { Label, Link }
@@ -16,7 +17,7 @@ import ./rings { Label, Link }
 pub const header_size = 4096
 pub const label_size = 56
 const reached_at = label_size - 16
-const sector_size = 512
+pub const sector_size = 512
 const magic_size = 8
 
 pub table Mark | byte: u8 {
@@ -35,7 +36,15 @@ pub table Format | magic: Str | number: Size | blank: Mark {
   marked         | "RINGSTO2" | 1            | :unwritten
 }
 
-// The label of a slot that's wiped when its page is at this version.
+// The label of a slot that's wiped when its page is at this version, which may be 0.
+pub fn Format.wiped(self, committed: Size) -> [u8; label_size] {
+  match recovery.wiped_slot(committed) {
+    :vacated(reached) => @vacated(reached)
+    else => @blank.bytes()
+  }
+}
+
+// That label, for a page that has been written.
 pub fn Format.vacated(self, reached: Size) -> [u8; label_size] {
   claim result.starts_with(Mark.vacated.bytes()[..reached_at])
 

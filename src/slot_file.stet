@@ -1,6 +1,6 @@
 // A store's file, seen as numbered slots. It knows nothing of transactions.
 import io
-import ./layout { Layout, Mark, header_size }
+import ./layout { Layout, Mark, header_size, label_size }
 import ./recovery { Slot, slot_for }
 import ./rings { Label }
 
@@ -255,12 +255,15 @@ pub fn SlotFile.blank(self, place: Place, committed: Size) {
 
   claim if succeeds { is_one_write() }
 
-  mark = match recovery.wiped_slot(committed) {
-    :vacated(reached) => @layout.format.vacated(reached)
-    else => @layout.format.blank.bytes()
-  }
+  @file.write_at(@layout.offset(place.page, place.slot), @layout.format.wiped(committed))
+}
 
-  @file.write_at(@layout.offset(place.page, place.slot), mark)
+// Makes a slot read as empty, and leaves only zeros in the rest of its first `size` bytes.
+pub fn SlotFile.erase(self, place: Place, committed: Size, size: Size) {
+  require label_size <= size <= @layout.slot_size()
+
+  bytes = concat([@layout.format.wiped(committed), List.filled(size - label_size, u8(0))])
+  @file.write_at(@layout.offset(place.page, place.slot), bytes)
 }
 
 spec fn is_one_write() -> Bool {

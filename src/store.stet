@@ -6,8 +6,8 @@
 import file_details
 import io
 import ./guarantees { is_ring, may_settle }
-import ./layout { Layout }
-import ./recovery { Damaged, Slot }
+import ./layout { Layout, sector_size }
+import ./recovery { Damaged, Slot, slot_for }
 import ./rings { Label, Versions }
 import ./slot_file { BadFile, Place, SlotFile, place_of, puts }
 
@@ -395,4 +395,27 @@ spec fn fits(shape: Layout, transaction: Transaction) -> Bool {
   every page, contents in transaction {
     page < shape.page_count and contents.size <= shape.page_size
   }
+}
+
+// Erases all that the page has held but its committed version, which is already on the disk.
+pub fn Writer.forget(self, page: Size) {
+  if @is_in_doubt { fail Refusal.must_reopen }
+  committed = @reader.version(page)
+
+  // The marks reach the disk first, since a write of one sector can't tear. If whole slots went at
+  // once, a power cut could leave two of them torn, and that's taken for damage.
+  erase_others(@reader.slots, page, committed, sector_size)
+  erase_others(@reader.slots, page, committed, @reader.layout().slot_size())
+}
+
+// Erases the first `size` bytes of each slot but the committed version's, and flushes. It skips
+// none that looks empty: a wipe or a torn write leaves contents behind a mark, and after a failed
+// flush the disk may have bytes that no read shows.
+fn erase_others(slots: SlotFile, page: Size, committed: Size, size: Size) {
+  for slot in 0..slots.layout.slot_count {
+    if committed > 0 and slot == slot_for(committed, slots.layout.slot_count) { continue }
+    slots.erase(Place { page, slot }, committed, size)
+  }
+
+  slots.file.sync()
 }

@@ -1,6 +1,7 @@
 import file_details
 import system { FakeDisk }
 import ./copying
+import ./layout { Format }
 
 with Fs, Disk, FileInfo, FileControl = FakeDisk.new()
 
@@ -192,4 +193,79 @@ test "a commit to a copy survives, if copy died before flushing its name" {
   put([1], "b")
   Disk.restart(0)
   expect open_to_read("db").texts() == ["a", "b", ""]
+}
+
+fn forget(page: Size) { open_to_write("db").forget(page) }
+
+// It fills every sector of a slot.
+const secret = "hunter2 ".repeat(500)
+
+fn has_secret() -> Bool { Fs.files["db"].contains("hunter2") }
+
+test "forget leaves a page only its current version, and the other pages all of theirs" {
+  slot_file.create("db", Layout { ..shape, slot_count: each(2, 3, 32), format: each(Format.all) })
+  earlier = each(1..=4)
+  for _ in 0..earlier { put([1], secret) }
+  put([0, 2], "a")
+  put([0, 1, 2], "b")
+  forget(1)
+  Disk.restart(0)
+  expect not has_secret()
+
+  var writer = open_to_write("db")
+  expect writer.reader.texts() == ["b", "b", "b"] and writer.reader.version(1) == earlier + 1
+  expect writer.reader.read_version(1, earlier) fails Refusal.version_not_kept(1, earlier)
+  for page in [Size(0), 2] { expect writer.reader.read_version(page, 1) == "a".bytes }
+
+  writer.commit(writing([1], "c"))
+  expect writer.reader.version(1) == earlier + 2
+  expect writer.reader.read_version(1, earlier + 1) == "b".bytes
+}
+
+test "forget erases a write that never committed, even behind a mark" {
+  slot_file.create("db", Layout { ..shape, format: each(Format.all) })
+  committed = each(0..=2)
+  for _ in 0..committed { put([0], "a") }
+  (before, at) = (copy Fs.files["db"], shape.offset(0, (committed + 1) % 2))
+  put([0, 1], secret)
+  Fs.files["db"][shape.offset(1, 0)..].copy_from(before[shape.offset(1, 0)..])
+
+  // The write may have lost its label too, or have been wiped since.
+  if each(false, true) { Fs.files["db"][at..at + 512].copy_from(before[at..at + 512]) }
+  if each(false, true) { _ = open_to_write("db") }
+  expect has_secret()
+
+  forget(0)
+  expect not has_secret() and open_to_read("db").version(0) == committed
+}
+
+test "forgetting a page that was never written to leaves the file as it was" {
+  slot_file.create("db", Layout { ..shape, format: each(Format.all) })
+  put([0, 2], "a")
+  before = copy Fs.files["db"]
+  forget(1)
+  expect Fs.files["db"] == before
+}
+
+test "forget erases nothing for a missing page, or after a commit that's in doubt" {
+  var writer = new_store()
+  writer.commit(writing([0], "a"))
+  expect writer.forget(3) fails Refusal.no_such_page(3, 3)
+
+  Disk.failing_syncs = 1
+  expect writer.commit(writing([0, 1], "b")) fails InDoubt { .. }
+  changes = Disk.changes_tried
+  expect writer.forget(0) fails Refusal.must_reopen
+  expect Disk.changes_tried == changes
+}
+
+test "after forget, damage to the page's last transaction is reported, and empties no page" {
+  slot_file.create("db", Layout { ..shape, format: each(Format.all) })
+  committed = each(1..=3)
+  for _ in 0..committed { put([0, 1], "a") }
+  forget(0)
+
+  (at, noise) = (shape.offset(each(0, 1), committed % 2), each(u8(0), 'x'))
+  Fs.files["db"][at..at + 512].fill(noise)
+  expect open_to_read("db") fails Damaged {}
 }
