@@ -18,6 +18,7 @@ claim never uses files except [
   slot_file.create_with,
   store.open_to_write,
   Writer.commit,
+  Writer.forget,
 ]
 
 claim never uses io.File.unlock
@@ -31,6 +32,7 @@ type Command =
   | inspect(store: cli.File)  // list the slots, their links and recovery's verdicts
   | salvage(store: cli.File, page: Size, version: Size)  // print a version from a damaged store
   | copy(store: cli.File, new: cli.File, copying.Options)  // back up, grow or rescue a store
+  | forget(store: cli.File, page: Size)  // erase all that a page has held but its current version
 
 data Create {
   pages: PageCount,            // how many pages it has
@@ -100,6 +102,7 @@ fn run(command: Command) {
     :inspect(file) => inspect.print_slots(file.path())
     :salvage(file, page, version) => io.write_stdout(inspect.salvage(file.path(), page, version))
     :copy(file, new, options) => copying.copy_store(file.path(), new.path(), options)
+    :forget(file, page) => store.open_to_write(file.path()).forget(page)
   }
 }
 
