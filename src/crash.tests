@@ -56,6 +56,11 @@ fn run_writer(edit model: Model, edit rng: random.Rng) {
     model.in_doubt = next
     writer.commit(transaction) catch InDoubt(_) { return }
     model.settle_on(next)
+
+    // A writer can go on committing after a forget that failed.
+    if rng.below(4) == 0 {
+      writer.forget(rng.below(page_count)) catch io.Error(_) {}
+    }
   }
 }
 
@@ -140,6 +145,35 @@ test "a copy made after any failures reads as its source does, and survives more
   }
 }
 
+// The bytes of a page's slots that are neither zeros nor part of a label.
+fn traces_of(shape: Layout, page: Size) -> List<u8> {
+  var traces = List<u8>()
+  for slot in 0..shape.slot_count {
+    at = shape.offset(page, slot)
+    traces.extend(Fs.files["db"][at + layout.label_size..at + shape.slot_size()])
+  }
+
+  traces.filter(byte => byte != 0)
+}
+
+test "after any failures, forget leaves no trace for a power cut to bring back" (seed: u64) {
+  set_time_limit(120s)
+  var rng = random.new(seed)
+  page_size = [400, 1400, 5000][rng.below(3)]
+  var model = run_history(edit rng, page_size, writers: 4)
+  for page in 0..page_count {
+    run_writers(edit model, edit rng, writers: 3)
+    writer = store.open_to_write("db")
+    model.observe(writer.reader, is_final: true)
+    writer.forget(page)
+
+    Disk.restart(rng.below(2) * rng.below(1000))
+    reader = store.open_to_read("db")
+    expect reader.versions == writer.reader.versions and reader.pages() == model.certain
+    expect traces_of(reader.layout(), page) == model.certain[page].filter(byte => byte != 0)
+  }
+}
+
 fn writing(pages: [Size], byte: u8) -> Transaction {
   Map.of(pages, page => (page, List.filled(1, byte)))
 }
@@ -169,4 +203,55 @@ test "a power cut that garbles a commit's writes loses only that commit" {
   Disk.restart(each(0..20))
   reader = store.open_to_read("db")
   expect concat([reader.read(0), reader.read(1)]).utf8_lossy() is "bb" | "cc"
+}
+
+// Each of page 0's four slots gets a version that fills it, and the last is all 'e'.
+fn fill_first_page(format: Format) -> Layout {
+  shape = Layout { page_count, page_size: 4000, slot_count: 4, format }
+  slot_file.create("db", shape)
+  var writer = store.open_to_write("db")
+  for byte in "abcde".bytes { writer.commit(Map.of_pairs([(0, List.filled(4000, byte))])) }
+  shape
+}
+
+fn forget_first_page() { store.open_to_write("db").forget(0) }
+
+test "wherever a forget fails, running it again erases everything from the disk" {
+  shape = fill_first_page(each(Format.all))
+  Disk.failing_changes = [each(0..10)]
+  expect forget_first_page() fails io.Error { .. }
+
+  forget_first_page()
+  Disk.restart(0)
+  expect traces_of(shape, 0) == List.filled(4000, u8('e'))
+}
+
+test "a forget that's stopped anywhere tears no slot, so a torn commit after it isn't damage" {
+  set_time_limit(120s)
+  _ = fill_first_page(:marked)
+  (stop, is_power_cut, seed) = (each(0..10), each(false, true), each(0..12))
+  if is_power_cut { Disk.power_loss_after = stop } else { Disk.failing_changes = [stop] }
+  expect forget_first_page() fails io.Error { .. }
+  if is_power_cut { Disk.restart(seed) }
+  expect not slot_file.open_to_read("db").scan()[0].has(:torn)
+  expect store.open_to_read("db").read(0) == List.filled(4000, u8('e'))
+
+  var writer = store.open_to_write("db")
+  Disk.power_loss_after = 1
+  expect writer.commit(Map.of_pairs([(0, List.filled(4000, u8('f')))])) fails InDoubt { .. }
+  Disk.restart(seed + stop)
+  contents = store.open_to_read("db").read(0)
+  expect "ef".bytes.any(byte => contents == List.filled(4000, byte))
+}
+
+test "forget saves a version that a failed flush left only in memory, before it erases the rest" {
+  shape = fill_first_page(:marked)
+  var first = store.open_to_write("db")
+  Disk.failing_syncs = 1
+  expect first.commit(writing([0, 1], 'f')) fails InDoubt { .. }
+  Disk.kill_process()
+
+  forget_first_page()
+  Disk.restart(0)
+  expect store.open_to_read("db").read(1) == "f".bytes and traces_of(shape, 0) == "f".bytes
 }

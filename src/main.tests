@@ -922,3 +922,22 @@ test "forget and any other command act as if one ran after the other" with scena
     check_concurrent(first, second, reads: every_page + ["inspect db"])
   })
 }
+
+test "whatever fails, forget changes no page, and has erased for good if it succeeds"
+    with scenarios {
+  with_store(() => {
+    succeed("put db -t 0={"hunter2".repeat(85)} -t 2=di")
+    succeed("put db -t 0=cy")
+    var exit_code = 1
+    simulate(() => { exit_code = run_command("forget db 0").exit_code })
+    if exit_code != 0 and each(false, true) {
+      succeed("forget db 0")
+      exit_code = 0
+    }
+
+    scenarios.power_loss()
+    expect exit_code != 0 or not store_bytes().contains("hunter2")
+    expect every_page.map(get => run_command(get)) == [printed("cy"), printed("bo"), printed("di")]
+    expect run_command("get db 0 --version 3") == printed("cy")
+  })
+}

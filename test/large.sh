@@ -9,6 +9,12 @@ head -c 16777216 /dev/urandom > noise
 "$PROGRAM" copy wide wider --pages 2
 "$PROGRAM" get wider 0 | cmp - noise
 
+# Once the noise is forgotten, the file has little but zeros.
+"$PROGRAM" put wide -t 0=quiet
+"$PROGRAM" forget wide 0
+[ "$("$PROGRAM" get wide 0)" = quiet ]
+[ "$(tr -d '\000' < wide | wc -c)" -lt 200 ]
+
 "$PROGRAM" create long --pages 100000 --page-size 400 --slots 2
 for text in old new; do
   { seq -f "put %g $text" 0 99999; echo commit; } | "$PROGRAM" run long > /dev/null
