@@ -1,8 +1,9 @@
-// The proof that the commit protocol is right, for every history of commits, crashes and wipes.
+// The proof that the commit protocol is right, for every history of commits, crashes, wipes and
+// forgets.
 //
 // It uses the engine's own copied_slot, next_ring, slot_for, is_debris, wiped_slot and recover.
 // What it assumes of the disk and of the code that writes to it is all in `can_follow`. The claims
-// in store.stet hold that code to `is_ring` and `may_settle`.
+// in store.stet hold that code to `is_ring`, `may_settle` and `may_forget`.
 import ./recovery { Slot, Truth, copied_slot, recover, slot_for, stands_for, wiped_slot }
 import ./rescue { Rescue }
 import ./rings { Label, Versions }
@@ -12,8 +13,9 @@ part guarantees_proofs, damage_proofs
 // A store as `copy` makes it, with these versions. If they're all 0, that's as `create` makes it.
 pub data Start { versions: Versions, pages: List<List<Slot>> }
 
-// An attempt to commit the pages in `written`, or a wipe if there are none. `versions` are those
-// that the engine starts from, and `after` is what the slots hold once it's over, however it ended.
+// An attempt to commit the pages in `written`, or a wipe or a forget if there are none. `versions`
+// are those that the engine starts from, and `after` is what the slots hold once it's over, however
+// it ended.
 pub data Event {
   versions: Versions,
   written: List<Size>,
@@ -333,6 +335,9 @@ spec fn can_become(was: Slot, event: Event, page: Int, at: Int) -> Bool {
     return true
   }
 
+  // A forget's mark is in one sector, so it lands or is lost, and can't tear.
+  if event.written.size == 0 and may_forget(at, slots.size, committed, now) { return true }
+
   (any value: Slot {
     may_settle(was, committed, event.versions.total, value) and can_leave(was, value, now)
   })
@@ -351,6 +356,17 @@ pub spec fn may_settle(was: Slot, committed: Size, total: Size, value: Slot) -> 
         or value == wiped_slot(committed)
         or value == wiped_slot(min(committed, 1))))
     or (was is :intact(label) and label.total == total and value == was)
+}
+
+// What `forget` may put in a slot: a wipe's mark, anywhere but over its page's committed version.
+pub spec fn may_forget(at: Int, slot_count: Int, committed: Size, value: Slot) -> Bool {
+  is_spare(at, slot_count, committed)
+    and (value == wiped_slot(committed) or value == wiped_slot(min(committed, 1)))
+}
+
+// It's one of a page's slots, and isn't that of its committed version.
+pub spec fn is_spare(at: Int, slot_count: Int, committed: Int) -> Bool {
+  0 <= at < slot_count and (committed == 0 or at != committed % slot_count)
 }
 
 // A write that isn't lost either lands, or destroys what the slot held. But a power cut leaves each
