@@ -131,6 +131,7 @@ fn sealed(numbers: [Size], contents: [u8], size: Size) -> List<u8> {
   claim result.size == size and has_checksum(result)
   claim every i, number in numbers { has_number(result, 8 + 8 * i, number) }
   claim appears_at(result, contents, 8 + 8 * numbers.size)
+  claim is_zero_from(result, 8 + 8 * numbers.size + contents.size)
 
   start = 8 + 8 * numbers.size
   var bytes = List.filled(size, u8(0))
@@ -143,6 +144,10 @@ fn sealed(numbers: [Size], contents: [u8], size: Size) -> List<u8> {
   bytes[start..start + contents.size].copy_from(contents)
   bytes.store_le64(0, xxh.xxh64(bytes[8..]))
   bytes
+}
+
+pub spec fn is_zero_from(bytes: [u8], start: Int) -> Bool {
+  every at, byte in bytes { at < start or byte == 0 }
 }
 
 spec fn has_checksum(bytes: [u8]) -> Bool {
@@ -209,6 +214,9 @@ pub spec fn Layout.holds(
 pub fn Layout.encode_slot(self, label: Label, contents: [u8]) -> List<u8> {
   require contents.size <= @page_size
   claim result.size == @slot_size() and spells(result, label, contents)
+
+  // Nothing of a longer version that had the slot before is left behind it.
+  claim is_zero_from(result, label_size + contents.size)
 
   sealed(
     [label.page, label.version, label.next.page, label.next.version, label.total, contents.size],

@@ -201,6 +201,19 @@ pub spec fn puts(shape: Layout, at: Int, bytes: List<u8>, place: Place, value: S
   }
 }
 
+// These bytes make the slot hold `value`, which is empty, and they have only zeros after its mark.
+pub spec fn erases(shape: Layout, at: Int, bytes: List<u8>, place: Place, value: Slot) -> Bool {
+  value is :blank | :vacated(_)
+    and label_size <= bytes.size <= shape.slot_size()
+    and puts(shape, at, bytes[..label_size], place, value)
+    and layout.is_zero_from(bytes, label_size)
+}
+
+// How a wiped slot reads back, if its page is at this version.
+pub spec fn wiped_value(shape: Layout, committed: Size) -> Slot {
+  if committed == 0 { :blank } else { :vacated(shape.format.noted(committed)) }
+}
+
 pub spec fn place_of(shape: Layout, label: Label) -> Place {
   Place { page: label.page, slot: label.version % shape.slot_count }
 }
@@ -210,6 +223,7 @@ pub fn SlotFile.write_version(self, label: Label, contents: [u8]) {
   claim before io.File.write_at(_, at, bytes) {
     puts(@layout, at, bytes, place_of(@layout, label), :intact(label))
       and layout.spells(bytes, label, contents)
+      and layout.is_zero_from(bytes, label_size + contents.size)
   }
 
   claim if succeeds { is_one_write() }
@@ -249,8 +263,7 @@ pub fn SlotFile.spoil(self, place: Place) {
 // Makes a slot read as empty. `committed` is its page's committed version.
 pub fn SlotFile.blank(self, place: Place, committed: Size) {
   claim before io.File.write_at(_, at, bytes) {
-    value: Slot = if committed == 0 { :blank } else { :vacated(@layout.format.noted(committed)) }
-    puts(@layout, at, bytes, place, value)
+    puts(@layout, at, bytes, place, wiped_value(@layout, committed))
   }
 
   claim if succeeds { is_one_write() }
@@ -261,6 +274,11 @@ pub fn SlotFile.blank(self, place: Place, committed: Size) {
 // Makes a slot read as empty, and leaves only zeros in the rest of its first `size` bytes.
 pub fn SlotFile.erase(self, place: Place, committed: Size, size: Size) {
   require label_size <= size <= @layout.slot_size()
+  claim before io.File.write_at(_, at, bytes) {
+    erases(@layout, at, bytes, place, wiped_value(@layout, committed)) and bytes.size == size
+  }
+
+  claim if succeeds { is_one_write() }
 
   bytes = concat([@layout.format.wiped(committed), List.filled(size - label_size, u8(0))])
   @file.write_at(@layout.offset(place.page, place.slot), bytes)
@@ -280,7 +298,7 @@ pub proof fn a_write_stays_in_its_slot(
   place: Place,
   value: Slot,
 ) {
-  require puts(shape, at, bytes, place, value)
+  require puts(shape, at, bytes, place, value) or erases(shape, at, bytes, place, value)
   require before.size == shape.file_size(), after.size == before.size
   require every i, byte in after { byte == before[i] or bytes.get(i - at) == byte }
 

@@ -5,11 +5,11 @@
 //     balance = writer.reader.read(7)
 import file_details
 import io
-import ./guarantees { is_ring, may_settle }
+import ./guarantees { is_ring, is_spare, may_forget, may_settle }
 import ./layout { Layout, sector_size }
 import ./recovery { Damaged, Slot, slot_for }
 import ./rings { Label, Versions }
-import ./slot_file { BadFile, Place, SlotFile, place_of, puts }
+import ./slot_file { BadFile, Place, SlotFile, erases, place_of, puts }
 
 // The new contents of each page that a transaction writes.
 pub type Transaction = Map<Size, List<u8>>
@@ -399,6 +399,40 @@ spec fn fits(shape: Layout, transaction: Transaction) -> Bool {
 
 // Erases all that the page has held but its committed version, which is already on the disk.
 pub fn Writer.forget(self, page: Size) {
+  spec shape = @reader.layout()
+
+  // Every write is one that the model in guarantees.stet allows, in one of this page's slots.
+  claim never uses files except [SlotFile.erase, io.File.sync]
+  claim before io.File.write_at(_, at, bytes) {
+    @reader.versions.by_page.get(page) is some(version) and any slot: Size, value: Slot {
+      erases(shape, at, bytes, Place { page, slot }, value)
+        and may_forget(slot, shape.slot_count, version, value)
+    }
+  }
+
+  // Whatever the model allows, none of them reaches the version that the page shows.
+  claim before io.File.write_at(_, at, bytes) {
+    if @reader.versions.by_page.get(page) is some(version) and version > 0 {
+      kept = shape.offset(page, version % shape.slot_count)
+      at + bytes.size <= kept or kept + shape.slot_size() <= at
+    }
+  }
+
+  // No write could tear until all the marks are on the disk.
+  claim before io.File.write_at(_, at, bytes) {
+    (at % 512 == 0 and bytes.size == 512)
+      or erase_others(_, page, @reader.version(page), 512) returned _
+  }
+
+  // It succeeds only once all of every other slot has been erased and flushed.
+  claim if succeeds {
+    erase_others(@reader.slots, page, @reader.version(page), shape.slot_size()) returned _
+  }
+
+  // It refuses only what it has to, and then writes nothing.
+  claim (fails Refusal) == (@is_in_doubt or page >= @reader.versions.by_page.size)
+  claim if fails Refusal(_) { io.File.write_at never called }
+
   if @is_in_doubt { fail Refusal.must_reopen }
   committed = @reader.version(page)
 
@@ -412,7 +446,23 @@ pub fn Writer.forget(self, page: Size) {
 // none that looks empty: a wipe or a torn write leaves contents behind a mark, and after a failed
 // flush the disk may have bytes that no read shows.
 fn erase_others(slots: SlotFile, page: Size, committed: Size, size: Size) {
+  claim if succeeds { io.File.sync.calls.size == 1 and io.File.sync returned _ }
+  claim before io.File.write_at(_, _, _) { io.File.sync never called }
+  claim before io.File.sync(_) {
+    every slot: Size {
+      if is_spare(slot, slots.layout.slot_count, committed) {
+        SlotFile.erase(_, Place { page, slot }, committed, size) returned _
+      }
+    }
+  }
+
   for slot in 0..slots.layout.slot_count {
+    invariant every done: Size {
+      if done < slot and is_spare(done, slots.layout.slot_count, committed) {
+        SlotFile.erase(_, Place { page, slot: done }, committed, size) returned _
+      }
+    }
+
     if committed > 0 and slot == slot_for(committed, slots.layout.slot_count) { continue }
     slots.erase(Place { page, slot }, committed, size)
   }
