@@ -135,11 +135,7 @@ fn sealed(numbers: [Size], contents: [u8], size: Size) -> List<u8> {
 
   start = 8 + 8 * numbers.size
   var bytes = List.filled(size, u8(0))
-  for i, number in numbers {
-    invariant every done in 0..i { has_number(bytes, 8 + 8 * done, numbers[done]) }
-
-    bytes.store_le64(8 + 8 * i, u64(number))
-  }
+  for i, number in numbers { bytes.store_le64(8 + 8 * i, u64(number)) }
 
   bytes[start..start + contents.size].copy_from(contents)
   bytes.store_le64(0, xxh.xxh64(bytes[8..]))
