@@ -27,6 +27,7 @@ closed ring shows that the transaction finished. A commit is one write for each 
 | `inspect STORE` | Lists the slots, their links and recovery's verdicts. |
 | `salvage STORE PAGE VERSION` | Prints any intact version from a damaged store, committed or not, even if the file is cut short. |
 | `copy STORE NEW` | Makes a new store with each page's committed contents and version number, and no earlier versions. `--pages`, `--page-size` and `--slots` default to STORE's. `--rescue` copies a damaged store too. |
+| `forget STORE PAGE` | Erases everything that the page has held but its current version. |
 
 It exits with 1 for a refusal or an I/O error, 2 for a wrong command line, 3 for a damaged store,
 and 4 if a commit may have happened without being reported. Stet code can use src/store.stet.
@@ -58,6 +59,26 @@ made. On a sound store `--rescue` changes nothing.
 Copying a store of a million small pages (1 GB) took 3 s and 180 MB, and one of 60 pages of 16 MiB
 took 5 s and 35 MB.
 
+## Erasing what a page used to hold
+Writing over a page leaves its earlier versions in the file. `forget` erases them in place, along
+with any write to that page that never committed.
+
+    ringstore put db -t 2=hunter2
+    ringstore put db -t 2=oops
+    ringstore get db 2 --version 1            # hunter2
+    ringstore forget db 2
+    ringstore get db 2 --version 1            # refused, and grep finds no hunter2 in db
+
+The page keeps its contents and its version number, and other pages keep their earlier versions.
+Once `forget` succeeds, a power cut brings nothing back. If it fails or is stopped, run it again.
+
+**It can't reach backups, or old bytes that the file system or the disk keeps for itself,** as in a
+snapshot, a journal or a remapped block. So change a password that has been in a store.
+
+It opens the store as `put` does. Then it puts a wipe's mark in each of the page's other slots,
+flushes, fills the rest of them with zeros, and flushes again. On a page of 32 slots of 16 MiB, that
+took 0.5 s, and no more memory than a `put`.
+
 ## How recovery decides
 Opening a store reads all of it, and follows the links from each page's newest version. It compares
 the version that a link names with the newest one that the named page has.
@@ -87,10 +108,10 @@ pages (1 GB) took 0.3 s and 180 MB.
 ## What's proved
 **The protocol.** These are proved of the engine's own code for rings, slot choice and recovery, on
 the model of the slots in src/guarantees.stet. A history starts from what `create` or `copy` makes.
-- After any history of commits and wipes, in which any write may land, tear or be lost, recovery
-  succeeds, and each page has moved on by just the transactions whose writes all landed.
-  So an unfinished transaction never counts, a finished one always does however much of its ring is
-  overwritten, and no reuse of a slot changes a decision.
+- After any history of commits, wipes and forgets, recovery succeeds, and each page has moved on by
+  just the transactions whose writes all landed. Any write may land, tear or be lost, except that
+  a forget's marks can't tear. So an unfinished transaction never counts, a finished one always does
+  however much of its ring is overwritten, and no forget or reuse of a slot changes a decision.
 - If any slots are then destroyed, or go back to older committed versions, recovery either reports
   damage or gives the versions that the store had at some point in that history. So it never shows
   part of a transaction. It never goes back past a transaction whose writes are all still there.
@@ -122,8 +143,12 @@ the model of the slots in src/guarantees.stet. A history starts from what `creat
 - `copy` takes the versions that recovery finds, or with `--rescue` those that a rescue keeps. The
   bytes that it makes for a slot read back as the model's, with the contents that STORE has for that
   version. It changes no file but by making NEW, and only if `--pages` covers every written page.
-- The command changes files only by creating a store, opening one to write, and committing. `put`
-  succeeds, and `run` answers a `commit`, only after a commit has succeeded.
+- A forget writes only to its page's slots, and never to that of the current version. It writes
+  only single sectors until all its marks have been flushed. If it succeeds, it has written a mark
+  and zeros over the whole of every other slot, and then flushed. A commit leaves only zeros after
+  the contents in its slot. That the file then has no trace of the old contents is only tested.
+- The command changes files only by creating a store, opening one to write, committing and
+  forgetting. `put` succeeds, and `run` answers a `commit`, only after a commit has succeeded.
 
 **The reads.** What these say of the file assumes that it doesn't change during the call.
 - A header reads back as it was written, and so do a slot's label and contents.
@@ -163,6 +188,8 @@ the model of the slots in src/guarantees.stet. A history starts from what `creat
   back by more than one version at a time, even with wipes in between. And that there every command
   answers the same for zeros as for noise.
 - That older stores still open and take commits.
+- That after `forget` and a power cut the page's old contents are gone, whatever failed before, and
+  that `get --version` and `inspect` no longer show them.
 - That the locks make commands take turns, and that `run` doesn't hold up its feeder while it waits
   to report a line that it can't parse.
 - That `create` makes a file of blank slots, whole or not at all, and replaces no store.
@@ -178,6 +205,7 @@ the model of the slots in src/guarantees.stet. A history starts from what `creat
 These limits are decided, and aren't open questions.
 - Damage to the latest transaction looks just like a crash, so that one is rolled back whole. So is a run
   of latest transactions that are all damaged, if what's left of them could be from one crash.
+  But a page can't go back to a version that `forget` erased, so then the damage is reported.
 - A page whose two oldest slots are both torn is reported as damage, though it may be fine. There's no
   telling whether they held two old versions or two new commits.
 - Older stores, whose files start with `RINGSTO1` and not `RINGSTO2`, have no marks from `create`.
@@ -195,6 +223,7 @@ These limits are decided, and aren't open questions.
   lists its page, but that catches only some cases.
 - It assumes that a power cut leaves each 512-byte sector old or new. A writer writes the latest
   commit again as it opens, so a disk that garbles a sector just then can lose that transaction.
+  If it garbles a `forget`'s marks, the store may be reported as damaged.
 - `run` holds the store from its first `get` or `commit` until its input ends. So a command that
   feeds it has to be done with that store by then, or each may wait for the other forever.
 - After a failed flush, `get` may show, and `copy` may keep, a commit that a power cut then undoes.
