@@ -68,4 +68,4 @@ an unfinished write, against rules 1, 5 and 10, and I accept that.
 - A `forget` that fails or is stopped may have erased any of the page's earlier versions, or only
   hidden them. A disk error gives 1, and never 4. Running it again finishes the job.
 - `forget` leaves a wipe's mark in each of the page's other slots. The page then has no version to
-  go back to, so damage to the transaction that last wrote it is reported, even if that's the latest.
+  go back to. So if the latest transaction wrote it, damage to that one is reported, and not undone.
