@@ -108,6 +108,7 @@ pages (1 GB) took 0.3 s and 180 MB.
 ## What's proved
 **The protocol.** These are proved of the engine's own code for rings, slot choice and recovery, on
 the model of the slots in src/guarantees.stet. A history starts from what `create` or `copy` makes.
+A version's *label* has its page, its number, its link and a count of the store's writes so far.
 - After any history of commits, wipes and forgets, recovery succeeds, and each page has moved on by
   just the transactions whose writes all landed. Any write may land, tear or be lost, except that
   a forget's marks can't tear. So an unfinished transaction never counts, a finished one always does
@@ -124,25 +125,28 @@ the model of the slots in src/guarantees.stet. A history starts from what `creat
 - Each version that it keeps is intact and was committed.
 - It lists just the pages that the rule above gives. If a page's slots are only torn, cut off or
   left alone, that page is listed or keeps its latest commit.
-- It keeps no less than a version that `copy` wrote, or that's from before some intact version's
-  transaction, unless that version links to another transaction's write. That it keeps the latest
-  transaction when its ring is whole is only tested.
+- It never goes back past an intact version that `copy` wrote, or one that's older than another
+  transaction's intact write. The exception is a version that links to another transaction's write.
+  That it keeps the latest transaction when its ring is whole is only tested.
 
-**The writes are the model's.**
-- A commit writes only its transaction's ring: each page's next version, with its link, its total
-  and the contents that it was given, in that version's slot. It writes them all before it flushes.
+**The writes.** These show that the engine writes to the file only as the model allows.
+- A commit writes only its transaction's ring: each page's next version, in that version's slot,
+  with the right label and the contents that it was given. It writes them all before it flushes.
 - A commit that succeeds has made one write for each page and then one flush, none of which failed,
   and no other file call. An empty one has no flush to make.
-- A commit is refused only for a page that doesn't exist, for contents that are too large, or after
-  a disk error. After such an error, that writer's commits write nothing more.
-- A writer is handed out only after it has wiped all the debris that its scan found, written all of
-  the latest commit again, and then flushed. It writes to no other slot, and what it writes over a
-  version is the very bytes that it read there.
+- A commit is refused only for a page that doesn't exist, for contents that are too large, or
+  because its writer has stopped. A disk error in a commit stops the writer, whose commits then
+  write nothing more. That nothing else stops it is only tested.
+- A store opens for writing only after each torn slot and unfinished version has been wiped, all of
+  the latest commit has been written again, and the file has been flushed. Opening writes to no
+  other slot, and writes that commit with the very bytes that it read. That the wiped slots then get
+  their marks is only tested.
 - No two slots overlap, and each of those writes stays in its own, however little of it arrives. If
   it all arrives, the slot reads as it was meant to.
-- `copy` takes the versions that recovery finds, or with `--rescue` those that a rescue keeps. The
-  bytes that it makes for a slot read back as the model's, with the contents that STORE has for that
-  version. It changes no file but by making NEW, and only if `--pages` covers every written page.
+- `copy` takes the versions that recovery finds, or those that a rescue keeps. That it rescues only
+  with `--rescue` is only tested. Each slot that it makes is as the model says, with the contents
+  that STORE has for that version. It changes no file but NEW, and makes NEW only if it has enough
+  pages to include every written one.
 - A forget writes only to its page's slots, and never to that of the current version. It writes
   only single sectors until all its marks have been flushed. If it succeeds, it has written a mark
   and zeros over the whole of every other slot, and then flushed. A commit leaves only zeros after
@@ -157,8 +161,7 @@ the model of the slots in src/guarantees.stet. A history starts from what `creat
 - A scan reports what each slot of the file holds, and an opened store starts from the versions that
   recovery finds in that scan. Opening a store to read writes nothing.
 - A read returns the contents of the page and version that were asked for, and refuses any version
-  later than the committed one. It returns every committed version that's intact, unless the file
-  can't be read.
+  later than the committed one. It never says that an intact, committed version is missing.
 - A store is locked before it's scanned, a writer's lock isn't shared, and the command never unlocks
   a file that it has open.
 - `run` opens the store only after a `get` or a `commit`, a line that it can't parse, or the end of
@@ -170,6 +173,10 @@ the model of the slots in src/guarantees.stet. A history starts from what `creat
 - The model has one copy of each slot, and its history has one event at a time. No single proof runs
   the real commands on a failing disk. The claims on writes and reads are about one call each, and
   it's only tested that those calls add up to such a history.
+- It's only tested that a command asks the engine for what you asked. That includes which page
+  `get` and `forget` use, which writes `put` and `run` commit, and that `abort` drops its writes.
+- It's only tested that a sound store on a working disk opens and can be read. The proofs allow
+  any open or read to fail with an I/O error, a bad header or a wrong size.
 - The model's slots have labels and no contents. So a read is proved to return what's in the right
   slot, and a commit to put the right bytes there, but not that the disk keeps them in between.
 - A history in the model has no damage before its end. Using a store after that is only tested.
