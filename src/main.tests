@@ -1,4 +1,5 @@
 // These tests run the real main on a simulated machine.
+import file_details
 import server/scenarios {
   CommandResult, check_all_or_nothing, check_concurrent, run_command, start_command,
 }
@@ -939,5 +940,17 @@ test "whatever fails, forget changes no page, and has erased for good if it succ
     expect exit_code != 0 or not store_bytes().contains("hunter2")
     expect every_page.map(get => run_command(get)) == [printed("cy"), printed("bo"), printed("di")]
     expect run_command("get db 0 --version 3") == printed("cy")
+  })
+}
+
+fn mode_of(path: Path) -> Int? {
+  scenarios.main_host().run_function(() => file_details.metadata(path, follow: true))?.mode
+}
+
+test "the copy of a private store is private" with scenarios {
+  with_store(() => {
+    scenarios.main_host().run_function(() => file_details.chmod("db", 0o600))
+    succeed(each("copy db new", "copy db new --pages 100", "copy db new --rescue"))
+    expect mode_of("new") == 0o600
   })
 }
