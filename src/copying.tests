@@ -1,0 +1,94 @@
+// These tests ask whom a copy lets in.
+import file_details
+import system { FakeDisk }
+import unix { Metadata }
+
+with Fs, Disk, FileInfo, FileControl = FakeDisk.new()
+
+// The copy is made by user 1, whose own group is 1.
+const maker = 1
+type Id = Int where 1 <= it <= 3
+type Mode = Int where 0 <= it <= 0o777
+type ChangeCount = Int where 0 <= it <= 20
+data Permissions { user: Id, group: Id, mode: Mode }
+
+fn give(path: Path, permissions: Permissions) {
+  file_details.chown(path, permissions.user, permissions.group)
+  file_details.chmod(path, permissions.mode)
+}
+
+fn look_at(path: Path) -> Metadata {
+  file_details.metadata(path, follow: true) else panic("the test made it")
+}
+
+fn permissions_of(path: Path) -> Permissions {
+  found = look_at(path)
+  Permissions { user: Id(found.user), group: Id(found.group), mode: Mode(found.mode) }
+}
+
+fn set_up(source: Permissions, empty: Permissions? = none) {
+  Fs.ignores_modes = true
+  slot_file.create("db", Layout { page_count: 1, page_size: 10, slot_count: 2 })
+  var writer = store.open_to_write("db")
+  writer.commit(Map.of_pairs([(0, copy "hunter2".bytes)]))
+  give("db", source)
+  if empty is some(permissions) {
+    io.save("new", "")
+    give("new", permissions)
+  }
+
+  Fs.user = maker
+  Fs.group = maker
+}
+
+// What the system lets this user do, as bits for reading, writing and running.
+fn Permissions.rights(self, user: Int, groups: [Int]) -> Int {
+  shift = if user == @user { 6 } else if groups.has(@group) { 3 } else { 0 }
+  (@mode >> shift) & 7
+}
+
+fn Permissions.lets_in_more_than(self, other: Permissions) -> Bool {
+  memberships: List<List<Int>> = [[], [1], [2], [3], [1, 2], [1, 3], [2, 3], [1, 2, 3]]
+  [2, 3, 4].any(user => memberships.any(groups => {
+    (@rights(user, groups) & ~other.rights(user, groups)) != 0
+  }))
+}
+
+test "no copy, whole or half made, lets in anyone whom the store or the empty file keeps out" (
+  source: Permissions,
+  empty: Permissions?,
+  umask: Mode,
+  stop: ChangeCount,
+) {
+  set_up(source, empty)
+  Fs.default_umask = umask
+  Disk.snapshot_at = stop
+  copy_store("db", "new")
+  expect (permissions_of("new").mode & 0o600) == 0o600
+
+  // This is the disk as it was partway through.
+  with Fs, Disk, FileInfo, FileControl = Disk.at_snapshot() {
+    for name in io.list_names(".") {
+      if name == "db" or (name == "new" and look_at("new").size == 0) { continue }
+      made = permissions_of("./{name}")
+      expect not made.lets_in_more_than(source)
+      expect not (empty is some(permissions) and made.lets_in_more_than(permissions))
+    }
+  }
+}
+
+test "a copy has its store's mode and group whatever the umask, even at a second try" (
+  umask: Mode,
+) {
+  mode = each(0o600, 0o640, 0o604, 0o666, 0o750, 0o444)
+  set_up(Permissions { user: maker, group: 2, mode })
+  Fs.user = 0
+  Fs.default_umask = umask
+  if each(false, true) {
+    Disk.write_at.answer_next(:failed(:full))
+    expect copy_store("db", "new") fails io.Error { reason: :full, .. }
+  }
+
+  copy_store("db", "new")
+  expect (look_at("new").mode, look_at("new").group, look_at("new").user) == (mode | 0o200, 2, 0)
+}
