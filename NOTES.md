@@ -24,6 +24,8 @@ None.
 12. After `forget` succeeds, nothing that the page used to hold can be got from the file, whether it
     was committed or not, and even after a power cut.
 13. `forget` changes no page's current contents or version number, however it ends.
+14. A copy never lets in someone whom STORE's permissions keep out, apart from whoever made it. Nor
+    does its half-made file.
 
 Damage that looks just like a crash, and README.md's limits on older stores, are the only exceptions
 to rules 2 and 5 on a disk that's as README.md assumes. A rescued store may hold part of a committed
@@ -59,6 +61,11 @@ an unfinished write, against rules 1, 5 and 10, and I accept that.
   wouldn't fit, and then a fault in NEW. So a damaged store that's copied onto itself gives 3.
 - `copy` refuses a NEW that isn't empty without waiting for its turn there. That covers STORE
   itself, by any name.
+- A copy belongs to whoever made it, and has no set-ID or sticky bit. Only if root replaces an empty
+  file of STORE's owner, who can read and write both, does it keep that owner.
+- If a copy's group isn't STORE's, its group and the others get only what STORE gives both, or
+  nothing if STORE has an ACL. If its owner isn't STORE's, they get no more than that owner had. An
+  empty file at NEW narrows it in the same way. One that `copy` leaves has the copy's permissions.
 - The first commit to a copy writes no copied version again, and flushes the file's name.
 - A rescue prints its list just before NEW takes its name, so the list counts only if it then exits
   with 0. Commands on NEW wait until the list has been taken, so its reader mustn't wait for them.

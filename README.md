@@ -38,6 +38,11 @@ appears whole or not at all, replaces only an empty file, and is on the disk whe
 
     ringstore copy db backup
 
+NEW gets STORE's permissions, group and POSIX ACL, whatever the umask, and before its first byte is
+written. It belongs to you, and you can always read and write it. The permissions are narrowed if
+the group or the ACL can't be kept, or if NEW replaces an empty file with narrower ones. A disk that
+gives every file one mode, as FAT does, is refused if that would let more people read or write it.
+
 To grow a store, stop its writers, since they'd go on committing to the old file. A copy can be
 smaller too, if every written page still fits.
 
@@ -154,6 +159,14 @@ A version's *label* has its page, its number, its link and a count of the store'
 - The command changes files only by creating a store, opening one to write, committing and
   forgetting. `put` succeeds, and `run` answers a `commit`, only after a commit has succeeded.
 
+**A copy's permissions,** on the model of Linux's rules in src/access.stet.
+- The permissions that it's planned to have give nobody but its owner a right that they lack to
+  STORE, or to the empty file that it replaces.
+- None of its bytes is written until its permissions have been set and read back. That they then let
+  nobody else read or write it who can't do so with STORE is checked on every copy.
+- Who owns it, that it keeps STORE's group and all the rights that it can, and that the permissions
+  are read from the disk rightly, are only tested.
+
 **The reads.** What these say of the file assumes that it doesn't change during the call.
 - A header reads back as it was written, and so do a slot's label and contents.
 - In a store that's made now, a slot of zeros reads as torn, and zeroing some of a slot's bytes
@@ -231,6 +244,8 @@ These limits are decided, and aren't open questions.
 - It assumes that a power cut leaves each 512-byte sector old or new. A writer writes the latest
   commit again as it opens, so a disk that garbles a sector just then can lose that transaction.
   If it garbles a `forget`'s marks, the store may be reported as damaged.
+- `copy` sees only a file's owner, group, mode and POSIX ACL. It doesn't carry over other kinds of
+  access list, or the privacy of the folder that STORE is in.
 - `run` holds the store from its first `get` or `commit` until its input ends. So a command that
   feeds it has to be done with that store by then, or each may wait for the other forever.
 - After a failed flush, `get` may show, and `copy` may keep, a commit that a power cut then undoes.

@@ -1,6 +1,7 @@
 // Copies a store's committed pages into a new store, one page at a time.
 import cli
 import io
+import ./access
 import ./layout { Layout, PageCount, PageSize, SlotCount }
 import ./recovery { Damaged }
 import ./rescue { Rescue }
@@ -140,8 +141,13 @@ fn print_list(decided: Rescue, page_count: Size) {
 pub fn copy_store(from: Path, to: Path, options: Options = Options {}) {
   // It changes no file but by making the new store, which has room for every written page's number.
   claim never uses files except [files.read, io.File.lock, io.File.sync, slot_file.create_with]
-  claim before slot_file.create_with(path, shape, _) {
+  claim before slot_file.create_with(path, shape, _, _) {
     path == to and shape.format is :marked and Source.check_fit(_, shape) returned _
+  }
+
+  // The new store's permissions come from the old one's.
+  claim before slot_file.create_with(_, _, permissions, _) {
+    permissions is some(original) and access.of(_, from) returned original
   }
 
   source = open_source(from, options.rescue)
@@ -152,7 +158,7 @@ pub fn copy_store(from: Path, to: Path, options: Options = Options {}) {
   // store may be the source itself, or one that's being copied the other way.
   if io.stat(to) is some(found) and found.size > 0 { fail io.error(to, :exists) }
 
-  slot_file.create_with(to, shape, add => {
+  slot_file.create_with(to, shape, access.of(source.slots.file.handle, from), add => {
     for page in 0..shape.page_count {
       for slot in 0..shape.slot_count { add(source.slot_bytes(shape, page, slot)) }
     }

@@ -2,6 +2,7 @@
 import file_details
 import system { FakeDisk }
 import unix { Metadata }
+import ./access { Exposed }
 
 with Fs, Disk, FileInfo, FileControl = FakeDisk.new()
 
@@ -91,4 +92,39 @@ test "a copy has its store's mode and group whatever the umask, even at a second
 
   copy_store("db", "new")
   expect (look_at("new").mode, look_at("new").group, look_at("new").user) == (mode | 0o200, 2, 0)
+}
+
+test "a copy loses only what it has to, if its group can't be kept" {
+  (mode, narrowed) = each((0o640, 0o600), (0o664, 0o644), (0o604, 0o600), (0o444, 0o644))
+  set_up(Permissions { user: 2, group: 2, mode })
+  copy_store("db", "new")
+  expect permissions_of("new") == Permissions { user: maker, group: maker, mode: narrowed }
+}
+
+test "an empty file narrows a copy, and passes on its owner only if the store is theirs too" {
+  (user, mode, narrowed) = each((2, 0o600, 0o600), (3, 0o666, 0o664), (3, 0o644, 0o644))
+  set_up(Permissions { user: 2, group: 2, mode: 0o664 }, Permissions { user, group: 3, mode })
+  Fs.user = 0
+  copy_store("db", "new")
+  expect (look_at("new").mode, look_at("new").group) == (narrowed, 2)
+  expect look_at("new").user == if user == 2 { 2 } else { 0 }
+}
+
+test "a disk that ignores modes takes a copy only if its one mode is narrow enough" {
+  set_up(Permissions { user: maker, group: maker, mode: 0o644 })
+  Fs.fixed_mode = 0o777
+  expect copy_store("db", "new") fails Exposed {}
+  expect io.list_names(".") == ["db", "new"] and look_at("new").size == 0
+
+  Fs.fixed_mode = 0o755
+  copy_store("db", "other")
+}
+
+test "only its owner is let into a copy that can't have its store's ACL" {
+  set_up(Permissions { user: maker, group: each(1, 2), mode: 0o644 })
+
+  // The fake disk has no ACLs, so the store's is made up. test/acl.py tries real ones.
+  FileInfo.get_attribute.answer_next(:ok([2, 0, 0, 0, 2, 0, 0, 0, 3, 0, 0, 0]))
+  copy_store("db", "new")
+  expect look_at("new").mode == 0o600
 }

@@ -2,6 +2,7 @@
 import cli
 import io
 import system
+import ./access { Exposed }
 import ./copying { Misfit }
 import ./inspect { NotDamaged }
 import ./layout { Layout, PageCount, PageSize, SlotCount }
@@ -124,6 +125,7 @@ fn main() -> u8 {
       io.Error(cause) => report(:refused, "{cause}")
       Refusal(refusal) => report(:refused, "{refusal}")
       Misfit(misfit) => report(:refused, "{misfit}")
+      Exposed(_) => report(:refused, "that disk can't keep the copy as private as the store")
       BadLine(line) => report(:refused, "line {line.number}: {line.reason}")
       NotDamaged(_) => report(:refused, "the store isn't damaged, so read it with get")
       RepeatedPage(repeated) => report(:usage, "page {repeated.page} is given twice")

@@ -1,6 +1,8 @@
 // A store's file, seen as numbered slots. It knows nothing of transactions.
 import io
+import ./access { Access }
 import ./layout { Layout, Mark, header_size, label_size }
+import ./new_file
 import ./recovery { Slot, slot_for }
 import ./rings { Label }
 
@@ -16,7 +18,7 @@ pub type SlotFile { pub readonly file: io.File, pub readonly layout: Layout }
 
 // Makes a file of blank slots.
 pub fn create(path: Path, shape: Layout) {
-  create_with(path, shape, add => {
+  create_with(path, shape, none, add => {
     // Every byte is really written, so that a commit never has to find room on the disk.
     blank = shape.blank_slot()
     var chunk = List<u8>()
@@ -27,25 +29,14 @@ pub fn create(path: Path, shape: Layout) {
   })
 }
 
-// Makes a file of the slots that `fill` adds, whole or not at all. It replaces nothing but an empty
-// file.
+// Makes a file of the slots that `fill` adds, as `new_file.make` does.
 pub fn create_with<E>(
   path: Path,
   shape: Layout,
+  source: Access?,
   fill: fn(fn([u8]) fails io.Error) fails E | io.Error,
 ) {
-  // Runs that create the same store take turns by locking an empty file, which the first replaces.
-  placeholder = io.open_to_write(path)
-  placeholder.lock()
-  is_vacant = io.stat(path) is some(found) and found.kind is :file and found.size == 0
-  if not is_vacant { fail io.error(path, :exists) }
-
-  // Don't fill the disk just to find that the store won't fit. Not every disk reports its space.
-  if Disk.free_space(placeholder.handle) is :ok(free) and free < shape.file_size() {
-    fail io.error(path, :full)
-  }
-
-  io.save_with(path, add => {
+  new_file.make(path, shape.file_size(), source, add => {
     add(shape.encode_header())
     fill(add)
   })
