@@ -954,3 +954,73 @@ test "the copy of a private store is private" with scenarios {
     expect mode_of("new") == 0o600
   })
 }
+
+fn unwritten(pages: [Int]) -> Text { pages.map(page => "page {page}: kept version 0\n").join("") }
+
+test "a rescue lists the pages that a block dropped from the middle has emptied" with scenarios {
+  scenarios.run(main, autostart: false, () => {
+    succeed("create db --pages 4")
+    for write in ["0=a", "1=b", "2=c"] { succeed("put db -t {write}") }
+    bytes = store_bytes()
+    scenarios.write_file("db", concat([bytes[..8192], bytes[each(12_288, 16_384)..]]))
+    expect run_command("copy db new --rescue") == printed(unwritten([0, 1, 2, 3]))
+  })
+}
+
+data Sector { at: Size, numbers: [u64; 7], text: Text = "" }
+
+// A file of the first format, which has zeros everywhere else.
+fn first_format_file(size: Size, sectors: [Sector]) -> List<u8> {
+  var bytes = List.filled(size, u8(0))
+  for sector in sectors {
+    for i, number in sector.numbers { bytes.store_le64(sector.at + 8 * i, number) }
+    bytes[sector.at + 56..sector.at + 56 + sector.text.size].copy_from(sector.text)
+  }
+
+  bytes[..8].copy_from("RINGSTO1")
+  bytes
+}
+
+fn header(checksum: u64, pages: u64, page_size: u64, slots: u64) -> Sector {
+  Sector { at: 8, numbers: [checksum, pages, page_size, slots, 0, 0, 0] }
+}
+
+// The first version of a page, from a transaction of one write.
+fn lone(at: Size, checksum: u64, page: u64, total: u64, text: Str) -> Sector {
+  Sector { at, numbers: [checksum, page, 1, page, 1, total, u64(text.size)], text }
+}
+
+fn rescue_file(bytes: [u8]) -> CommandResult {
+  scenarios.write_file("db", bytes)
+  scenarios.remove_file("new")
+  run_command("copy db new --rescue")
+}
+
+test "in a file of the wrong size, each page with a slot after the last intact version is listed"
+    with scenarios {
+  five_pages = header(0x4559_7611_2400_3157, 5, 57, 2)
+  ann = lone(4608, 0x4865_4b23_1949_2e35, 0, 1, "ann:96")
+  bo = lone(6144, 0x3208_545c_365e_472d, 1, 2, "bo:203")
+  cy = lone(6144, 0x2861_5933_6135_0412, 2, 3, "cy:233")
+  di = lone(7680, 0x0f45_3035_1166_210b, 3, 2, "di:8")
+  scenarios.run(main, autostart: false, () => {
+    // One slot has been dropped, so `cy` is out of its place.
+    expect rescue_file(first_format_file(8704, [five_pages, ann, cy]))
+      == printed(unwritten([1, 2, 3, 4]))
+    expect run_command("run new", input: "get 0\nget 1\nget 2\nget 3\nget 4\n")
+      == printed("ann:96\n\n\n\n\n")
+
+    // Three have been added, and `bo` isn't in its page's last slot.
+    six_pages = header(0x3942_665a_2471_0e5e, 6, 108, 3)
+    expect rescue_file(first_format_file(14_848, [six_pages, ann, bo, Sector { ..cy, at: 9216 }]))
+      == printed("page 1: kept version 1\n{unwritten([2, 3, 4, 5])}")
+
+    expect rescue_file(first_format_file(6656, [header(0x2547_7f4b_1057_331e, 3, 43, 2)]))
+      == printed(unwritten([0, 1, 2]))
+    expect rescue_file(first_format_file(8704, [five_pages, ann, di])) == printed(unwritten([4]))
+
+    two_pages = header(0x122c_3c38_315a_5a6e, 2, 39, 2)
+    whole = first_format_file(6144, [two_pages, ann, Sector { ..bo, at: 5632 }])
+    expect rescue_file(concat([whole, "junk"])) == printed("")
+  })
+}
