@@ -1,8 +1,10 @@
-// These tests ask whom a copy lets in.
+// These tests ask whom a copy lets in, and what a rescue of a real file lists.
 import file_details
+import random
 import system { FakeDisk }
 import unix { Metadata }
 import ./access { Exposed }
+import ./layout { Format }
 
 with Fs, Disk, FileInfo, FileControl = FakeDisk.new()
 
@@ -127,4 +129,61 @@ test "only its owner is let into a copy that can't have its store's ACL" {
   FileInfo.get_attribute.answer_next(:ok([2, 0, 0, 0, 2, 0, 0, 0, 3, 0, 0, 0]))
   copy_store("db", "new")
   expect look_at("new").mode == 0o600
+}
+
+// Makes a store of four pages, and returns its bytes as they were after each of its commits.
+fn random_history(edit rng: random.Rng) -> List<List<u8>> {
+  shape = Layout {
+    page_count: 4,
+    page_size: PageSize(400 + 512 * rng.below(2)),
+    slot_count: SlotCount(2 + rng.below(3)),
+    format: Format.all[rng.below(2)],
+  }
+
+  io.remove("db")
+  slot_file.create("db", shape)
+  var writer = store.open_to_write("db"), history: List<List<u8>> = [io.read("db")]
+  for n in 0..rng.below(9) {
+    written = [Size(0), 1, 2, 3].filter(_ => rng.below(3) == 0)
+    writer.commit(Map.of(written, page => (page, copy "{n}".repeat(rng.below(400)).bytes)))
+    history.push(io.read("db"))
+  }
+
+  history
+}
+
+// Drops or adds one stretch after the header. It's often of whole sectors.
+fn shifted(bytes: [u8], edit rng: random.Rng) -> List<u8> {
+  unit = if rng.below(4) == 0 { 1 } else { 512 }
+  at = 4096 + unit * rng.below((bytes.size - 4096) / unit)
+  size = unit * (1 + rng.below(min(bytes.size - at, 4096) / unit))
+  added: List<u8> = match rng.below(6) {
+    0 => List.filled(size, u8(0))
+    1 => List.filled(size, layout.Mark.unwritten.byte)
+    2 => copy bytes[at - size..at]
+    else => return concat([bytes[..at], bytes[at + size..]])
+  }
+
+  concat([bytes[..at], added, bytes[at..]])
+}
+
+test "if one stretch is dropped or added, each page that's not listed has its latest commit" (
+  seed: u64,
+) {
+  var rng = random.new(seed)
+  history = random_history(edit rng)
+  latest = {
+    reader = store.open_to_read("db")
+    List.filled_by(4, page => (reader.version(page), reader.read(page)))
+  }
+
+  for _ in 0..20 {
+    Fs.files["db"] = shifted(history[history.size - 1], edit rng)
+    decided = open_source("db", may_rescue: true).rescue else panic("its size is wrong")
+    for page, (version, contents) in latest {
+      if decided.is_listed(page) { continue }
+      expect decided.version(page) == version
+      expect version == 0 or open_source("db", may_rescue: true).read(page) == contents
+    }
+  }
 }
