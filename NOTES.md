@@ -20,7 +20,7 @@ None.
    silently loses a copied page.
 10. No copy, rescued or not, holds a write of an unfinished transaction.
 11. Within README.md's limits, every page that a rescue doesn't list has its latest committed
-    contents.
+    contents. That includes a file that has had one stretch of bytes dropped or added.
 12. After `forget` succeeds, nothing that the page used to hold can be got from the file, whether it
     was committed or not, and even after a power cut.
 13. `forget` changes no page's current contents or version number, however it ends.

@@ -57,9 +57,18 @@ To rescue a damaged store, or one of the wrong size, copy it and keep the list:
 Each page gets its newest intact version that's known to have committed, because its whole ring is
 intact, some intact version is from a later transaction, or `copy` wrote it. A page with none is
 left unwritten, at version 0. A page is listed if one of its slots is torn or cut off, or if a
-version, a link or a mark shows a later version than the one kept. The new store is sound, but may
-hold part of a transaction, so check the listed pages. If the list can't be printed, no store is
-made. On a sound store `--rescue` changes nothing.
+version, a link or a mark shows a later version than the one kept. A file of the wrong size can't
+always show where bytes were dropped or added. So then every page is listed that has a slot after
+the file's last intact version, committed or not, or every page if there's none. A version is intact
+only in its own slot.
+
+The new store is sound, but may hold part of a transaction, so check the listed pages. If the list
+can't be printed, no store is made. On a sound store `--rescue` changes nothing.
+
+A block that the disk can't read stops a rescue. Save the rest with `dd`, and rescue that. `sync`
+puts zeros in the block's place. Without it, all that follows is moved, and so lost.
+
+    (umask 077; dd if=db of=saved bs=512 conv=noerror,sync)
 
 Copying a store of a million small pages (1 GB) took 3 s and 180 MB, and one of 60 pages of 16 MiB
 took 5 s and 35 MB.
@@ -130,6 +139,9 @@ A version's *label* has its page, its number, its link and a count of the store'
 - Each version that it keeps is intact and was committed.
 - It lists just the pages that the rule above gives. If a page's slots are only torn, cut off or
   left alone, that page is listed or keeps its latest commit.
+- If the file's size is wrong, and from some slot on nothing reads as a version while all before it
+  is untouched, every page is listed or keeps its latest commit. That dropping or adding one stretch
+  of bytes leaves such a file is only tested.
 - It never goes back past an intact version that `copy` wrote, or one that's older than another
   transaction's intact write. The exception is a version that links to another transaction's write.
   That it keeps the latest transaction when its ring is whole is only tested.
@@ -215,7 +227,8 @@ A version's *label* has its page, its number, its link and a count of the store'
 - That `create` makes a file of blank slots, whole or not at all, and replaces no store.
 - That `copy` does the same with its slots, puts them in order, refuses contents that wouldn't fit,
   never waits forever for another copy, and makes no store without printing a rescue's list.
-- That `copy` gives recovery and a rescue the slots that the file has, even if it's cut short.
+- That `copy` gives recovery and a rescue the slots that the file has, even if it's cut short, and
+  tells a rescue whether its size is right.
 - That a copy's first commit costs what a new store's does.
 - That the store's name is on the disk before its first commit.
 - How the command reads its arguments and input, what it prints, and its exit codes. That includes
@@ -238,6 +251,10 @@ These limits are decided, and aren't open questions.
 - A rescue can leave a lost commit unlisted where the disk put a slot's older bytes back, or zeroed
   a slot of an older store. And damage that looks just like a crash leaves a store sound, so a
   rescue lists nothing.
+- A rescue takes a right size, or an intact version, to mean that nothing before it has moved. So it
+  can also leave a lost commit unlisted if bytes were dropped in one place and as many added in
+  another, or if added or moved bytes pass for a version in its own slot, as a piece of an older copy
+  of the file could.
 - A disk that undoes a flushed wipe can bring back an unfinished write, which `get` may show and
   `copy` may keep. A rescue leaves out a version whose link names another transaction's write, and
   lists its page, but that catches only some cases.

@@ -64,10 +64,11 @@ fn open_source(path: Path, may_rescue: Bool) -> Source {
   slots = store.open_flushed(path)
   pages = if may_rescue { slots.scan_remains() } else { slots.scan() }
   recovered: Versions? = recovery.recover(pages) catch Damaged(_) { none }
-  if recovered is some(versions) and slots.has_right_size() { return Source { slots, versions } }
+  has_right_size = slots.has_right_size()
+  if recovered is some(versions) and has_right_size { return Source { slots, versions } }
   if not may_rescue { fail Damaged {} }
 
-  decided = rescue.decide(pages, slots.layout.slot_count)
+  decided = rescue.decide(pages, slots.layout.slot_count, has_right_size)
   Source { slots, versions: Versions.of(decided.kept) else fail Damaged {}, rescue: decided }
 }
 

@@ -7,6 +7,7 @@
 import ./recovery { Slot, Truth, copied_slot, recover, slot_for, stands_for, wiped_slot }
 import ./rescue { Rescue }
 import ./rings { Label, Versions }
+import ./slot_file { Place }
 
 part guarantees_proofs, damage_proofs
 
@@ -107,11 +108,12 @@ pub proof fn a_rescue_keeps_only_commits(
   history: [Event],
   remains: List<List<Slot>>,
   slot_count: Size,
+  has_right_size: Bool,
   decided: Rescue,
 ) {
   require is_new(start), is_history(start, history), is_remains(start, history, remains)
-  require rescue.decide(remains, slot_count) returns _,
-    rescue.decide(remains, slot_count) == decided
+  require rescue.decide(remains, slot_count, has_right_size) returns _,
+    rescue.decide(remains, slot_count, has_right_size) == decided
   claim every page, version in decided.kept {
     version <= version_after(start, history, page) and rescue.is_there(remains[page], version)
   }
@@ -134,12 +136,13 @@ pub proof fn a_rescue_lists_every_loss(
   history: [Event],
   remains: List<List<Slot>>,
   slot_count: Size,
+  has_right_size: Bool,
   decided: Rescue,
   page: Size,
 ) {
   require is_new(start), is_history(start, history), is_remains(start, history, remains)
-  require rescue.decide(remains, slot_count) returns _,
-    rescue.decide(remains, slot_count) == decided
+  require rescue.decide(remains, slot_count, has_right_size) returns _,
+    rescue.decide(remains, slot_count, has_right_size) == decided
   require slots_after(start, history).get(page) is some(sound)
     and sound.size == slot_count
     and every at, slot in (remains.get(page) else []) { slot is :torn or sound.get(at) == slot }
@@ -147,6 +150,38 @@ pub proof fn a_rescue_lists_every_loss(
 
   history_is_true(start, history)
   remains_are_true(start, history, remains)
+}
+
+// It also does if bytes were dropped or added in one place, whatever the slots after that now read
+// as, unless one passes for a version. `moved` is the first slot that's not as it was.
+pub proof fn a_rescue_lists_every_shift(
+  start: Start,
+  history: [Event],
+  remains: List<List<Slot>>,
+  slot_count: Size,
+  moved: Place,
+  decided: Rescue,
+  page: Size,
+) {
+  require is_new(start), is_history(start, history), is_remains(start, history, remains)
+  require rescue.decide(remains, slot_count, false) returns _,
+    rescue.decide(remains, slot_count, false) == decided
+  require slots_after(start, history).get(page) is some(sound) and sound.size == slot_count
+  require every each, slots in remains {
+    every at, slot in slots {
+      if each < moved.page or (each == moved.page and at < moved.slot) {
+        slot == slots_after(start, history)[each][at]
+      } else {
+        slot is not :intact(_)
+      }
+    }
+  }
+
+  claim decided.is_listed(page) or decided.version(page) == version_after(start, history, page)
+
+  if not decided.is_listed(page) {
+    a_rescue_lists_every_loss(start, history, remains, slot_count, false, decided, page)
+  }
 }
 
 // The claims above cover every store that `create` makes.

@@ -785,8 +785,7 @@ test "a store of the wrong size is rescued, and each page that's cut off is list
     (list, pages): (List<(Int, Int)>, List<Text>) = match (size - 4096) / 1024 {
       0..=2 => ([(0, 0), (1, 0), (2, 0)], ["", "", ""])
       3 => ([(1, 2), (2, 0)], ["ann", "cy", ""])
-      4 | 5 => ([(2, 0)], ["ann", "cy", ""])
-      else => ([], ["ann", "cy", ""])
+      else => ([(2, 0)], ["ann", "cy", ""])
     }
 
     expect run_command("copy db new --rescue")

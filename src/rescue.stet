@@ -6,16 +6,17 @@ import ./recovery { Slot, Truth, has_true_remains }
 import ./rings { Label }
 
 // The decisions on the pages that were scanned. The file may have been cut off before the others.
-pub type Rescue { pub readonly kept: List<Size>, is_in_doubt: List<Bool> }
+// Every page from `listed_from` on is listed, whatever its slots show.
+pub type Rescue { pub readonly kept: List<Size>, is_in_doubt: List<Bool>, listed_from: Size }
 
 // The version that the page gets, which is 0 if it's left unwritten.
 pub fn Rescue.version(self, page: Size) -> Size { @kept.get(page) else 0 }
 
 // The page may have lost a commit.
-pub fn Rescue.is_listed(self, page: Size) -> Bool { @is_in_doubt.get(page) else true }
+pub fn Rescue.is_listed(self, page: Size) -> Bool { page >= @listed_from or @is_in_doubt[page] }
 
 // A page with fewer slots than `slot_count` has had the rest cut off.
-pub fn decide(pages: [List<Slot>], slot_count: Size) -> Rescue {
+pub fn decide(pages: [List<Slot>], slot_count: Size, has_right_size: Bool) -> Rescue {
   claim result.kept.size == pages.size
   claim every page, version in result.kept { is_there(pages[page], version) }
 
@@ -33,11 +34,13 @@ pub fn decide(pages: [List<Slot>], slot_count: Size) -> Rescue {
     result.is_listed(page)
       == (page >= pages.size
         or shows_loss(pages[page], slot_count, result.kept[page])
-        or has_later_link(pages, page, result.kept[page]))
+        or has_later_link(pages, page, result.kept[page])
+        or not (has_right_size or is_anchored(pages, slot_count, page)))
   }
 
   kept = newest_known(pages)
-  Rescue { kept, is_in_doubt: find_doubts(pages, slot_count, kept) }
+  listed_from = if has_right_size { pages.size } else { count_anchored(pages, slot_count) }
+  Rescue { kept, is_in_doubt: find_doubts(pages, slot_count, kept), listed_from }
 }
 
 pub spec fn is_there(slots: [Slot], version: Int) -> Bool {
@@ -86,6 +89,24 @@ spec fn links_past(slots: [Slot], page: Int, kept: Int) -> Bool {
   any slot in slots {
     slot is :intact(label) and label.next.page == page and label.next.version > kept
   }
+}
+
+// The page has no slot after the file's last intact version. A version is intact only in its own
+// slot, so it shows that nothing before it has moved. An empty slot could have come from anywhere.
+pub spec fn is_anchored(pages: [List<Slot>], slot_count: Int, page: Int) -> Bool {
+  any later, slots in pages {
+    any at, slot in slots {
+      slot is :intact(_) and (later > page or (later == page and at + 1 == slot_count))
+    }
+  }
+}
+
+fn count_anchored(pages: [List<Slot>], slot_count: Size) -> Size {
+  claim result <= pages.size
+  claim every page: Size { (page < result) == is_anchored(pages, slot_count, page) }
+
+  page = pages.find_last_where(slots => slots.any(slot => slot is :intact(_))) else return 0
+  if pages[page].get(slot_count - 1) is some(:intact(_)) { page + 1 } else { page }
 }
 
 // Returns each page's newest intact version that's known to have committed.

@@ -31,8 +31,9 @@ dd if=/dev/zero of=long bs=512 seek=$((8 + 2 * 99999)) count=1 conv=notrunc 2> /
 "$PROGRAM" copy long backup --page-size 5 --slots 3
 [ "$("$PROGRAM" get backup 99998) $("$PROGRAM" get backup 99999)" = 'old later' ]
 
-# A backup that's cut off after page 49,999 loses just the rest.
+# A backup that's cut off after page 49,999 loses just the rest. That page is listed too, since it
+# has a slot after its version.
 truncate -s $((4096 + 3 * 512 * 50000)) backup
 "$PROGRAM" copy backup rescued --rescue > list
-seq -f 'page %g: kept version 0' 50000 99999 | cmp - list
+{ echo 'page 49999: kept version 1'; seq -f 'page %g: kept version 0' 50000 99999; } | cmp - list
 [ "$("$PROGRAM" get rescued 49999)" = old ]
