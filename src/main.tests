@@ -1023,3 +1023,28 @@ test "in a file of the wrong size, each page with a slot after the last intact v
     expect rescue_file(concat([whole, "junk"])) == printed("")
   })
 }
+
+test "a rescue lists every page if a version is missing, and no slot shows whose" with scenarios {
+  scenarios.run(main, autostart: false, () => {
+    succeed("create db --pages 3 --page-size 400")
+    succeed("put db -t 0=old")
+    before = store_bytes()
+    for write in ["0=new", "1=x"] { succeed("put db -t {write}") }
+    bytes = store_bytes()
+    scenarios.write_file("db", concat([before[..5632], bytes[5632..]]))
+    expect run_command("get db 0") == damaged
+
+    list = printed("page 0: kept version 1\npage 1: kept version 1\npage 2: kept version 0\n")
+    expect run_command("copy db new --rescue") == list
+    expect copied_pages() == ["old", "x", ""]
+
+    older = first_format_file(10_240, [
+      header(0x6240_1964_3f2e_680e, 3, 88, 4),
+      lone(4608, 0x6c34_0e60_3761_4959, 0, 1, "old:360"),
+      lone(6656, 0x2f05_407b_1b44_422f, 1, 3, "x:145"),
+    ])
+
+    expect rescue_file(older) == list
+    expect copied_pages() == ["old:360", "x:145", ""]
+  })
+}
