@@ -61,6 +61,12 @@ fn open_source(path: Path, may_rescue: Bool) -> Source {
     }
   }
 
+  // If recovery finds that a committed version is missing, the list isn't empty.
+  claim if succeeds and recovery.recover failed _ {
+    result.rescue is some(decided)
+      and any page in 0..result.slots.layout.page_count { decided.is_listed(page) }
+  }
+
   slots = store.open_flushed(path)
   pages = if may_rescue { slots.scan_remains() } else { slots.scan() }
   recovered: Versions? = recovery.recover(pages) catch Damaged(_) { none }

@@ -187,3 +187,31 @@ test "if one stretch is dropped or added, each page that's not listed has its la
     }
   }
 }
+
+test "if slots get older bytes back and a read reports damage, a rescue lists something" (
+  seed: u64,
+) {
+  var rng = random.new(seed)
+  history = random_history(edit rng)
+  shape = store.open_to_read("db").layout()
+  for _ in 0..20 {
+    var bytes = copy history[history.size - 1]
+    for _ in 0..=rng.below(3) {
+      at = shape.offset(rng.below(4), rng.below(shape.slot_count))
+      end = at + shape.slot_size()
+      bytes[at..end].copy_from(history[rng.below(history.size)][at..end])
+    }
+
+    Fs.files["db"] = bytes
+    is_damaged = {
+      _ = store.open_to_read("db")
+      false
+    } catch Damaged(_) {
+      true
+    }
+
+    source = open_source("db", may_rescue: true)
+    rescued = source.rescue
+    expect is_damaged == [Size(0), 1, 2, 3].any(page => rescued?.is_listed(page) else false)
+  }
+}
