@@ -60,7 +60,8 @@ left unwritten, at version 0. A page is listed if one of its slots is torn or cu
 version, a link or a mark shows a later version than the one kept. A file of the wrong size can't
 always show where bytes were dropped or added. So then every page is listed that has a slot after
 the file's last intact version, committed or not, or every page if there's none. A version is intact
-only in its own slot.
+only in its own slot. If the slots show that a committed version is missing, but no page would be
+listed, every page is.
 
 The new store is sound, but may hold part of a transaction, so check the listed pages. If the list
 can't be printed, no store is made. On a sound store `--rescue` changes nothing.
@@ -137,8 +138,10 @@ A version's *label* has its page, its number, its link and a count of the store'
 
 **A rescue,** after any such history and damage, which may also cut the file short.
 - Each version that it keeps is intact and was committed.
-- It lists just the pages that the rule above gives. If a page's slots are only torn, cut off or
-  left alone, that page is listed or keeps its latest commit.
+- It lists just the pages that the rules above give. So its list is never empty if recovery finds
+  that a committed version is missing.
+- If a page's slots are only torn, cut off or left alone, that page is listed or keeps its latest
+  commit.
 - If the file's size is wrong, and from some slot on nothing reads as a version while all before it
   is untouched, every page is listed or keeps its latest commit. That dropping or adding one stretch
   of bytes leaves such a file is only tested.
@@ -248,9 +251,9 @@ These limits are decided, and aren't open questions.
   so a page can silently go back two versions if a writer opens the store between the two losses.
   To be rid of both limits, `copy` the store.
 - `inspect`, `salvage` and a rescue need an intact header, and a disk that can read the whole file.
-- A rescue can leave a lost commit unlisted where the disk put a slot's older bytes back, or zeroed
-  a slot of an older store. And damage that looks just like a crash leaves a store sound, so a
-  rescue lists nothing.
+- A rescue that lists some pages can leave another's lost commit unlisted, where the disk put a
+  slot's older bytes back, or zeroed a slot of an older store. And damage that looks just like a
+  crash leaves a store sound, so a rescue lists nothing.
 - A rescue takes a right size, or an intact version, to mean that nothing before it has moved. So it
   can also leave a lost commit unlisted if bytes were dropped in one place and as many added in
   another, or if added or moved bytes pass for a version in its own slot, as a piece of an older copy

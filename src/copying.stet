@@ -54,8 +54,12 @@ fn open_source(path: Path, may_rescue: Bool) -> Source {
 
   // It takes the versions that recovery finds, or else, if it may, those that a rescue keeps.
   claim if succeeds {
-    if result.rescue is some(decided) {
-      may_rescue and rescue.decide returned decided and result.versions.by_page == decided.kept
+    if result.rescue is some(rescued) {
+      may_rescue and any rescue.decide(_, _, _) returned decided {
+        result.versions.by_page == rescued.kept == decided.kept
+          and (rescued == decided or recovery.recover failed _)
+          and lists_as_decided(rescued, decided, result.slots.layout.page_count)
+      }
     } else {
       recovery.recover returned result.versions
     }
@@ -74,8 +78,15 @@ fn open_source(path: Path, may_rescue: Bool) -> Source {
   if recovered is some(versions) and has_right_size { return Source { slots, versions } }
   if not may_rescue { fail Damaged {} }
 
-  decided = rescue.decide(pages, slots.layout.slot_count, has_right_size)
+  var decided = rescue.decide(pages, slots.layout.slot_count, has_right_size)
+  if recovered is none { decided.list_all_if_none(slots.layout.page_count) }
   Source { slots, versions: Versions.of(decided.kept) else fail Damaged {}, rescue: decided }
+}
+
+// It lists the same pages, unless `decided` lists none.
+spec fn lists_as_decided(rescued: Rescue, decided: Rescue, page_count: Size) -> Bool {
+  (every page in 0..page_count { rescued.is_listed(page) == decided.is_listed(page) })
+    or every page in 0..page_count { rescued.is_listed(page) and not decided.is_listed(page) }
 }
 
 fn Source.read(self, page: Size) -> List<u8> {

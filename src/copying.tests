@@ -211,7 +211,6 @@ test "if slots get older bytes back and a read reports damage, a rescue lists so
     }
 
     source = open_source("db", may_rescue: true)
-    rescued = source.rescue
-    expect is_damaged == [Size(0), 1, 2, 3].any(page => rescued?.is_listed(page) else false)
+    expect is_damaged == [Size(0), 1, 2, 3].any(page => source.rescue?.is_listed(page) else false)
   }
 }

@@ -8,12 +8,30 @@ import ./rings { Label }
 // The decisions on the pages that were scanned. The file may have been cut off before the others.
 // Every page from `listed_from` on is listed, whatever its slots show.
 pub type Rescue { pub readonly kept: List<Size>, is_in_doubt: List<Bool>, listed_from: Size }
+  claim @listed_from <= @is_in_doubt.size
 
 // The version that the page gets, which is 0 if it's left unwritten.
 pub fn Rescue.version(self, page: Size) -> Size { @kept.get(page) else 0 }
 
 // The page may have lost a commit.
 pub fn Rescue.is_listed(self, page: Size) -> Bool { page >= @listed_from or @is_in_doubt[page] }
+
+// For a store that's known to lack a committed version. If no slot shows whose, it may be any
+// page's.
+pub fn Rescue.list_all_if_none(edit self, page_count: Size) {
+  claim @kept == old @kept
+  claim every page: Size {
+    @is_listed(page)
+      == ((old self).is_listed(page)
+        or every each in 0..page_count { not (old self).is_listed(each) })
+  }
+
+  for page in 0..page_count {
+    if @is_listed(page) { return }
+  }
+
+  @listed_from = 0
+}
 
 // A page with fewer slots than `slot_count` has had the rest cut off.
 pub fn decide(pages: [List<Slot>], slot_count: Size, has_right_size: Bool) -> Rescue {
