@@ -39,7 +39,7 @@ an unfinished write, against rules 1, 5 and 10, and I accept that.
 - `run` stops at its first bad line, and fails if its input ends with writes that weren't committed.
   Its earlier commits stand.
 - Readers share the store, and a writer has it alone. A command waits as long as it takes for its
-  turn.
+  turn. Writers that wait with no reader between them go in any order.
 - `run` keeps nobody waiting before its first `get` or `commit`. If its input ends first, or has a
   line that it can't parse, it takes its turn then, to check and settle the store.
 - A `put` that comes before that turn is refused only then, but by its own line number, even if it

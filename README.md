@@ -32,6 +32,11 @@ closed ring shows that the transaction finished. A commit is one write for each 
 It exits with 1 for a refusal or an I/O error, 2 for a wrong command line, 3 for a damaged store,
 and 4 if a commit may have happened without being reported. Stet code can use src/store.stet.
 
+Readers share a store, need only permission to read it, and make no other file. A writer (`put`,
+`run` or `forget`) has it alone. A reader lets any writer go first that was already waiting, and a
+writer does the same for readers. A waiting command that's killed holds nobody up. On a store of
+100,000 pages, a `put` beside four loops of `get` took 0.3 s, and a `get` beside four of `put` 0.8 s.
+
 ## Backing up, growing and rescuing
 Back up with `copy`, and not `cp`. It waits for any writer, and other readers go on meanwhile. NEW
 appears whole or not at all, replaces only an empty file, and is on the disk when `copy` succeeds.
@@ -190,8 +195,8 @@ A version's *label* has its page, its number, its link and a count of the store'
   recovery finds in that scan. Opening a store to read writes nothing.
 - A read returns the contents of the page and version that were asked for, and refuses any version
   later than the committed one. It never says that an intact, committed version is missing.
-- A store is locked before it's scanned, a writer's lock isn't shared, and the command never unlocks
-  a file that it has open.
+- A store is locked before it's scanned, a writer's lock isn't shared, and the command never gives
+  up that lock on a file that it has open.
 - `run` opens the store only after a `get` or a `commit`, a line that it can't parse, or the end of
   its input, which includes failing to read it.
 
@@ -225,8 +230,8 @@ A version's *label* has its page, its number, its link and a count of the store'
 - That older stores still open and take commits.
 - That after `forget` and a power cut the page's old contents are gone, whatever failed before, and
   that `get --version` and `inspect` no longer show them.
-- That the locks make commands take turns, and that `run` doesn't hold up its feeder while it waits
-  to report a line that it can't parse.
+- That the locks make commands take turns, that neither readers nor writers overtake the other kind,
+  and that `run` doesn't hold up its feeder while it waits to report a line that it can't parse.
 - That `create` makes a file of blank slots, whole or not at all, and replaces no store.
 - That `copy` does the same with its slots, puts them in order, refuses contents that wouldn't fit,
   never waits forever for another copy, and makes no store without printing a rescue's list.
@@ -268,5 +273,9 @@ These limits are decided, and aren't open questions.
   access list, or the privacy of the folder that STORE is in.
 - `run` holds the store from its first `get` or `commit` until its input ends. So a command that
   feeds it has to be done with that store by then, or each may wait for the other forever.
+- A waiting command that's suspended, as by Ctrl-Z, keeps its place, and so holds up later ones of
+  the other kind. The order is kept with locks on byte ranges, beside the file's `flock`. Commands
+  still take turns, but in no order, with older builds, while another program has locked every byte,
+  or where those two kinds of lock are one, as on a Mac or NFS. Those systems aren't tested.
 - After a failed flush, `get` may show, and `copy` may keep, a commit that a power cut then undoes.
   Any `run` or `put` settles it.

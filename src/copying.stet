@@ -8,6 +8,7 @@ import ./rescue { Rescue }
 import ./rings { Versions }
 import ./slot_file { SlotFile }
 import ./store
+import ./turns
 
 const list_piece_size = 1 << 16
 
@@ -47,7 +48,7 @@ pub Misfit is Shown {
 type Source { slots: SlotFile, versions: Versions, rescue: Rescue? = none }
 
 fn open_source(path: Path, may_rescue: Bool) -> Source {
-  claim never uses files except [files.read, io.File.lock, io.File.sync]
+  claim never uses files except [files.read, turns.wait, io.File.sync]
   claim before io.File.read_at(file, _, _) {
     io.File.lock(file, _, _) returned _ and io.File.sync called
   }
@@ -158,7 +159,7 @@ fn print_list(decided: Rescue, page_count: Size) {
 // Makes a store at `to` with the committed version of each page of the one at `from`.
 pub fn copy_store(from: Path, to: Path, options: Options = Options {}) {
   // It changes no file but by making the new store, which has room for every written page's number.
-  claim never uses files except [files.read, io.File.lock, io.File.sync, slot_file.create_with]
+  claim never uses files except [files.read, turns.wait, io.File.sync, slot_file.create_with]
   claim before slot_file.create_with(path, shape, _, _) {
     path == to and shape.format is :marked and Source.check_fit(_, shape) returned _
   }

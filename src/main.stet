@@ -10,11 +10,12 @@ import ./recovery { Damaged }
 import ./session { BadLine, Unacknowledged }
 import ./slot_file { BadFile }
 import ./store { InDoubt, Refusal, Transaction, Writer }
+import ./turns
 
 // Only these change a file, and nothing gives up a lock early.
 claim never uses files except [
   files.read,
-  io.File.lock,
+  turns.wait,
   io.File.sync,
   slot_file.create_with,
   store.open_to_write,

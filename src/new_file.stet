@@ -4,6 +4,7 @@ import file_details
 import io
 import system { OpenFile }
 import ./access { Access }
+import ./turns
 
 const buffer_size = 1 << 18
 
@@ -23,7 +24,7 @@ pub fn make<E>(
   // Runs that make the same file take turns by locking an empty one, which the first replaces.
   if source is some(original) { reserve_name(path, original) }
   placeholder = io.open_to_write(path)
-  placeholder.lock()
+  turns.wait(placeholder, :writer)
   is_vacant = io.stat(path) is some(found) and found.kind is :file and found.size == 0
   if not is_vacant { fail io.error(path, :exists) }
 

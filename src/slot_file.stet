@@ -5,6 +5,7 @@ import ./layout { Layout, Mark, header_size, label_size }
 import ./new_file
 import ./recovery { Slot, slot_for }
 import ./rings { Label }
+import ./turns
 
 const chunk_size = 1 << 20  // Whole files are read and written in pieces of about this size.
 
@@ -42,13 +43,13 @@ pub fn create_with<E>(
   })
 }
 
-// Waits for any writer, and keeps writers out until the result is dropped.
+// Waits for any writer that came first, and keeps writers out until the result is dropped.
 pub fn open_to_read(path: Path) -> SlotFile {
   claim before read_header(file) { io.File.lock(file, _, _) returned _ }
   claim if succeeds { io.File.lock(result.file, _, _) returned _ }
 
   file = io.open(path)
-  file.lock(shared: true)
+  turns.wait(file, :reader)
   read_header(file)
 }
 
@@ -58,7 +59,7 @@ pub fn open_to_write(path: Path) -> SlotFile {
   claim if succeeds { io.File.lock(result.file, shared: false) returned _ }
 
   file = io.open_to_write(path, create: false)
-  file.lock()
+  turns.wait(file, :writer)
   read_header(file)
 }
 

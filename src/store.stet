@@ -10,6 +10,7 @@ import ./layout { Layout, sector_size }
 import ./recovery { Damaged, Slot, slot_for }
 import ./rings { Label, Versions }
 import ./slot_file { BadFile, Place, SlotFile, erases, place_of, puts }
+import ./turns
 
 // The new contents of each page that a transaction writes.
 pub type Transaction = Map<Size, List<u8>>
@@ -40,7 +41,7 @@ pub type Writer { pub readonly reader: Reader, is_in_doubt: Bool = false }
 
 // Writes nothing, and so leaves any debris for the next writer.
 pub fn open_to_read(path: Path) -> Reader {
-  claim never uses files except [files.read, io.File.lock, io.File.sync]
+  claim never uses files except [files.read, turns.wait, io.File.sync]
 
   // It shows what recovery finds in a scan, which comes after the lock and the flush.
   claim before SlotFile.scan(slots) {
