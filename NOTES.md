@@ -57,8 +57,9 @@ an unfinished write, against rules 1, 5 and 10, and I accept that.
 - `get`, `put` and `run` refuse a damaged store and leave it as it is. `salvage` refuses a sound one.
 - A file of the wrong size is damaged. `inspect`, `salvage` and a rescue use the slots that it has
   whole.
-- `copy` is a reader of STORE until NEW is made. It reports a fault in STORE first, then a page that
-  wouldn't fit, and then a fault in NEW. So a damaged store that's copied onto itself gives 3.
+- `copy` is a reader of STORE until NEW is made, or until it prints a rescue's list. It reports a
+  fault in STORE first, then a page that wouldn't fit, and then a fault in NEW. So a damaged store
+  that's copied onto itself gives 3.
 - `copy` refuses a NEW that isn't empty without waiting for its turn there. That covers STORE
   itself, by any name.
 - A copy belongs to whoever made it, and has no set-ID or sticky bit. Only if root replaces an empty

@@ -177,12 +177,20 @@ pub fn copy_store(from: Path, to: Path, options: Options = Options {}) {
   // store may be the source itself, or one that's being copied the other way.
   if io.stat(to) is some(found) and found.size > 0 { fail io.error(to, :exists) }
 
-  slot_file.create_with(to, shape, access.of(source.slots.file.handle, from), add => {
+  permissions = access.of(source.slots.file.handle, from)
+  page_count = source.slots.layout.page_count
+  var held: Source? = source
+  slot_file.create_with(to, shape, permissions, add => {
+    reading = held else panic("the slots are added only once")
     for page in 0..shape.page_count {
-      for slot in 0..shape.slot_count { add(source.slot_bytes(shape, page, slot)) }
+      for slot in 0..shape.slot_count { add(reading.slot_bytes(shape, page, slot)) }
     }
 
-    // The file has no name yet, so there's no store unless its list has been printed.
-    if source.rescue is some(decided) { print_list(decided, source.slots.layout.page_count) }
+    // The file has no name yet, so there's no store unless its list has been printed. The source is
+    // closed first, or whoever reads the list could wait for it behind a writer forever. No writer
+    // changes a damaged store.
+    decided = copy reading.rescue else return
+    held = none
+    print_list(decided, page_count)
   })
 }
