@@ -1,6 +1,7 @@
 // Who may use a file, and how a copy is made as private as the file that it came from.
+import file_details
 import io
-import system { FsError, OpenFile }
+import system { FsError }
 import unix { FileControl, FileInfo }
 
 const acl_attribute = "system.posix_acl_access"
@@ -100,16 +101,12 @@ fn Access.mode(self) -> Int {
   Int(@for_owner) * 64 + Int(@for_group) * 8 + Int(@for_others)
 }
 
-pub fn of(file: OpenFile, path: Path) -> Access {
-  found = match FileInfo.stat_of(file) {
-    :ok(metadata) => metadata
-    :failed(reason) => fail io.error(path, reason)
-  }
-
-  acl: List<u8> = match FileInfo.get_attribute(file, acl_attribute) {
+pub fn of(file: io.File) -> Access {
+  found = file_details.metadata_of(file)
+  acl: List<u8> = match FileInfo.get_attribute(file.handle, acl_attribute) {
     :ok(bytes) => without_mode(bytes)
     :failed(:missing | :unsupported) => []
-    :failed(reason) => fail io.error(path, reason)
+    :failed(reason) => fail file.error(reason)
   }
 
   Access {
@@ -138,40 +135,38 @@ fn is_refusal(reason: FsError) -> Bool { reason is :denied | :unsupported | :inv
 
 // Gives a file that this user has just made the group and permissions of `source`, as far as `plan`
 // allows.
-pub fn give(file: OpenFile, path: Path, source: Access, replaced: Access?) {
+pub fn give(file: io.File, source: Access, replaced: Access?) {
   claim if succeeds {
-    last of(_, _) returned given and given.is_as_private(source, read_and_write)
+    last of(_) returned given and given.is_as_private(source, read_and_write)
   }
 
-  set_owner(file, path, none, source.group)
+  try_to_set(file, group: source.group)
 
   // Any other owner of the empty file could let themselves in.
   if replaced is some(empty)
       and empty.owner == source.owner
       and (empty.for_owner & source.for_owner & read_and_write) == read_and_write {
-    set_owner(file, path, source.owner, none)
+    try_to_set(file, user: source.owner)
   }
 
-  made = of(file, path)
+  made = of(file)
   var planned = plan(source, replaced, made.owner, made.group)
 
   // This also removes a list that the file has inherited from its folder.
   if planned.acl != made.acl
-      and FileControl.set_attribute(file, acl_attribute, planned.acl) is :failed(reason) {
-    if not is_refusal(reason) { fail io.error(path, reason) }
+      and FileControl.set_attribute(file.handle, acl_attribute, planned.acl) is :failed(reason) {
+    if not is_refusal(reason) { fail file.error(reason) }
     planned = Access { ..planned, for_group: 0, for_others: 0 }
   }
 
-  if FileControl.chmod_in(file, "", planned.mode()) is :failed(reason) and not is_refusal(reason) {
-    fail io.error(path, reason)
-  }
+  try_to_set(file, mode: planned.mode())
 
   // Some disks give every file one mode, whatever is asked for.
-  if not of(file, path).is_within(source) { fail Exposed {} }
+  if not of(file).is_within(source) { fail Exposed {} }
 }
 
-fn set_owner(file: OpenFile, path: Path, user: Int?, group: Int?) {
-  if FileControl.chown_in(file, "", user, group) is :failed(reason) and not is_refusal(reason) {
-    fail io.error(path, reason)
+fn try_to_set(file: io.File, mode: Int? = none, user: Int? = none, group: Int? = none) {
+  file_details.set_metadata(file, mode: mode, user: user, group: group) catch failure {
+    if not is_refusal(failure.reason) { fail failure }
   }
 }

@@ -166,7 +166,8 @@ pub fn copy_store(from: Path, to: Path, options: Options = Options {}) {
 
   // The new store's permissions come from the old one's.
   claim before slot_file.create_with(_, _, permissions, _) {
-    permissions is some(original) and access.of(_, from) returned original
+    permissions is some(original)
+      and any open_source(_, _) returned opened { access.of(opened.slots.file) returned original }
   }
 
   source = open_source(from, options.rescue)
@@ -177,7 +178,7 @@ pub fn copy_store(from: Path, to: Path, options: Options = Options {}) {
   // store may be the source itself, or one that's being copied the other way.
   if io.stat(to) is some(found) and found.size > 0 { fail io.error(to, :exists) }
 
-  permissions = access.of(source.slots.file.handle, from)
+  permissions = access.of(source.slots.file)
   page_count = source.slots.layout.page_count
   var held: Source? = source
   slot_file.create_with(to, shape, permissions, add => {
