@@ -46,6 +46,8 @@ an unfinished write, against rules 1, 5 and 10, and I accept that.
   was replaced or aborted. A missing or damaged store is reported ahead of any bad line.
 - `create` and `copy` replace only an empty file, and may leave one if they fail. An empty file is
   otherwise taken for a missing store.
+- A signal that `create` or `copy` was started to ignore, as under `nohup`, is still ignored. One
+  that comes after NEW has its name still ends the command, and NEW stays.
 - A store keeps the format that it was made in. A program from before `RINGSTO2` refuses a new store
   as having no header.
 - Noise or zeros in the first slot of an unwritten page are damage, since it may have been written.

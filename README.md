@@ -35,7 +35,8 @@ and 4 if a commit may have happened without being reported. Stet code can use sr
 Readers share a store, need only permission to read it, and make no other file. A writer (`put`,
 `run` or `forget`) has it alone. A reader lets any writer go first that was already waiting, and a
 writer does the same for readers. A waiting command that's killed holds nobody up. On a store of
-100,000 pages, a `put` beside four loops of `get` took 0.3 s, and a `get` beside four of `put` 0.8 s.
+100,000 pages, a `put` beside four loops of `get` took 0.3 s, and a `get` beside four of `put` 0.8
+s.
 
 ## Backing up, growing and rescuing
 Back up with `copy`, and not `cp`. It waits for any writer, and other readers go on meanwhile. NEW
@@ -79,6 +80,14 @@ puts zeros in the block's place. Without it, all that follows is moved, and so l
 Copying a store of a million small pages (1 GB) took 3 s and 180 MB, and one of 60 pages of 16 MiB
 took 5 s and 35 MB.
 
+`create` and `copy` write to a hidden file beside NEW, named `.NEW.….saving~`. On SIGINT, SIGTERM or
+SIGHUP they remove it and end by that signal, and NEW is whole, empty or absent. **SIGKILL or a
+power cut can leave that file, with your pages in it, and `forget` can't reach it.** So can a second
+Ctrl-C, or a disk that hangs for 30 s. The next `create` or `copy` that makes NEW removes it. Or do
+so yourself while neither is running, in NEW's folder, or if NEW is a link, in that of its target:
+
+    rm -f .*.saving~
+
 ## Erasing what a page used to hold
 Writing over a page leaves its earlier versions in the file. `forget` erases them in place, along
 with any write to that page that never committed.
@@ -92,8 +101,9 @@ with any write to that page that never committed.
 The page keeps its contents and its version number, and other pages keep their earlier versions.
 Once `forget` succeeds, a power cut brings nothing back. If it fails or is stopped, run it again.
 
-**It can't reach backups, or old bytes that the file system or the disk keeps for itself,** as in a
-snapshot, a journal or a remapped block. So change a password that has been in a store.
+**It can't reach backups, the hidden file of a `copy` that was killed, or old bytes that the file
+system or the disk keeps for itself,** as in a snapshot, a journal or a remapped block. So change a
+password that has been in a store.
 
 It opens the store as `put` does. Then it puts a wipe's mark in each of the page's other slots,
 flushes, fills the rest of them with zeros, and flushes again. On a page of 32 slots of 16 MiB, that
@@ -237,6 +247,7 @@ A version's *label* has its page, its number, its link and a count of the store'
   never waits forever for another copy, and makes no store without printing a rescue's list.
 - That `copy` gives recovery and a rescue the slots that the file has, even if it's cut short, and
   tells a rescue whether its size is right.
+- That a signal ends `create` and `copy` promptly, and leaves no hidden file.
 - That a copy's first commit costs what a new store's does.
 - That the store's name is on the disk before its first commit.
 - How the command reads its arguments and input, what it prints, and its exit codes. That includes
@@ -261,8 +272,8 @@ These limits are decided, and aren't open questions.
   crash leaves a store sound, so a rescue lists nothing.
 - A rescue takes a right size, or an intact version, to mean that nothing before it has moved. So it
   can also leave a lost commit unlisted if bytes were dropped in one place and as many added in
-  another, or if added or moved bytes pass for a version in its own slot, as a piece of an older copy
-  of the file could.
+  another, or if added or moved bytes pass for a version in its own slot, as a piece of an older
+  copy of the file could.
 - A disk that undoes a flushed wipe can bring back an unfinished write, which `get` may show and
   `copy` may keep. A rescue leaves out a version whose link names another transaction's write, and
   lists its page, but that catches only some cases.

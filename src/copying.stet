@@ -10,7 +10,9 @@ import ./slot_file { SlotFile }
 import ./store
 import ./turns
 
-const list_piece_size = 1 << 16
+// With its last line, a piece is under the 4,096 bytes that a pipe takes whole or not at all. So a
+// signal needn't wait for the rest of one.
+const list_piece_size = 4000
 
 pub data Options {
   pages: PageCount? = none,  // how many pages it has, if not as many as STORE
@@ -160,12 +162,12 @@ fn print_list(decided: Rescue, page_count: Size) {
 pub fn copy_store(from: Path, to: Path, options: Options = Options {}) {
   // It changes no file but by making the new store, which has room for every written page's number.
   claim never uses files except [files.read, turns.wait, io.File.sync, slot_file.create_with]
-  claim before slot_file.create_with(path, shape, _, _) {
+  claim before slot_file.create_with(path, shape, _, _, _) {
     path == to and shape.format is :marked and Source.check_fit(_, shape) returned _
   }
 
   // The new store's permissions come from the old one's.
-  claim before slot_file.create_with(_, _, permissions, _) {
+  claim before slot_file.create_with(_, _, permissions, _, _) {
     permissions is some(original)
       and any open_source(_, _) returned opened { access.of(opened.slots.file) returned original }
   }
@@ -180,18 +182,24 @@ pub fn copy_store(from: Path, to: Path, options: Options = Options {}) {
 
   permissions = access.of(source.slots.file)
   page_count = source.slots.layout.page_count
+  rescued = copy source.rescue
   var held: Source? = source
-  slot_file.create_with(to, shape, permissions, add => {
-    reading = held else panic("the slots are added only once")
-    for page in 0..shape.page_count {
-      for slot in 0..shape.slot_count { add(reading.slot_bytes(shape, page, slot)) }
-    }
+  slot_file.create_with(
+    to,
+    shape,
+    permissions,
+    add => {
+      reading = held else panic("the slots are added only once")
+      for page in 0..shape.page_count {
+        for slot in 0..shape.slot_count { add(reading.slot_bytes(shape, page, slot)) }
+      }
 
-    // The file has no name yet, so there's no store unless its list has been printed. The source is
-    // closed first, or whoever reads the list could wait for it behind a writer forever. No writer
-    // changes a damaged store.
-    decided = copy reading.rescue else return
-    held = none
-    print_list(decided, page_count)
-  })
+      // Whoever reads the list could otherwise wait for the source forever, behind a writer. No
+      // writer changes a damaged store.
+      if rescued is not none { held = none }
+    },
+    announce: () => {
+      if rescued is some(decided) { print_list(decided, page_count) }
+    },
+  )
 }

@@ -1,12 +1,13 @@
 // These tests ask whom a copy lets in, and what a rescue of a real file lists.
 import file_details
 import random
+import sockets { FakeSignals }
 import system { FakeDisk }
 import unix { Metadata }
 import ./access { Exposed }
 import ./layout { Format }
 
-with Fs, Disk, FileInfo, FileControl = FakeDisk.new()
+with Fs, Disk, FileInfo, FileControl = FakeDisk.new(), Signals = FakeSignals.new()
 
 // The copy is made by user 1, whose own group is 1.
 const maker = 1

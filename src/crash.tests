@@ -2,6 +2,7 @@
 // any of which may also hit the recovery from the one before.
 import io
 import random
+import sockets { FakeSignals }
 import system { FakeDisk }
 import ./copying
 import ./layout { Format, Layout, PageSize }
@@ -9,7 +10,7 @@ import ./recovery { Damaged }
 import ./slot_file
 import ./store { InDoubt, Reader, Transaction }
 
-with Fs, Disk, FileInfo, FileControl = FakeDisk.new()
+with Fs, Disk, FileInfo, FileControl = FakeDisk.new(), Signals = FakeSignals.new()
 
 const page_count = 4
 

@@ -5,6 +5,7 @@ import system
 import ./access { Exposed }
 import ./copying { Misfit }
 import ./inspect { NotDamaged }
+import ./interrupts { Interrupted }
 import ./layout { Layout, PageCount, PageSize, SlotCount }
 import ./recovery { Damaged }
 import ./session { BadLine, Unacknowledged }
@@ -135,6 +136,10 @@ fn main() -> u8 {
       Unacknowledged(lost) =>
         report(:in_doubt, "a commit happened, but wasn't reported: {lost.cause}")
       InDoubt(doubt) => report(:in_doubt, "the commit may or may not have happened: {doubt.cause}")
+      Interrupted(stop) => {
+        Signals.exit_with_signal(stop.signal)
+        Exit.refused.code
+      }
     }
   }
 

@@ -5,15 +5,19 @@ import io
 import system { Overwrite }
 import unix { FileInfo }
 import ./access { Access }
+import ./interrupts { Watch }
 import ./turns
 
+const bytes_between_checks = 1 << 20
+
 // Makes a file of the `size` bytes that `fill` adds. It replaces nothing but an empty file. For a
-// copy, `source` says who may use the original.
+// copy, `source` says who may use the original. The file gets its name only if `announce` succeeds.
 pub fn make<E>(
   path: Path,
   size: Int,
   source: Access?,
   fill: fn(fn([u8]) fails io.Error) fails E | io.Error,
+  announce: fn() fails io.Error,
 ) {
   // A copy is private before its first byte is written.
   claim before file_changes.write_from(file, _, _) {
@@ -30,14 +34,17 @@ pub fn make<E>(
   // Don't fill the disk just to find that the file won't fit. Not every disk reports its space.
   if Disk.free_space(placeholder.handle) is :ok(free) and free < size { fail io.error(path, :full) }
 
-  replace_placeholder(path, placeholder, source, fill)
+  // Until now there was no hidden file to remove, and a signal could end the program at once.
+  interrupts.watch(watch => replace_placeholder(path, placeholder, source, watch, fill, announce))
 }
 
 fn replace_placeholder<E>(
   path: Path,
   placeholder: io.File,
   source: Access?,
+  watch: Watch,
   fill: fn(fn([u8]) fails io.Error) fails E | io.Error,
+  announce: fn() fails io.Error,
 ) {
   target = file_details.resolve_link(path)
   name = target.name() else fail io.error(path, :invalid)
@@ -55,20 +62,36 @@ fn replace_placeholder<E>(
 
   {
     if source is some(original) { access.give(hidden, original, access.of(placeholder)) }
-    file_changes.write_from(hidden, 0, (edit writer) => fill(bytes => writer.add(bytes)))
-    hidden.sync()
-    match Disk.publish(hidden.handle, even_if_canceled: false, stays_open: false) {
-      :done => {}
-      :failed(reason) => fail hidden.error(reason)
-      :canceled => fail hidden.error(:canceled)
-      else => fail hidden.error(:other)
-    }
+    var next_check = 0
+    file_changes.write_from(hidden, 0, (edit writer) => fill(bytes => {
+      if writer.position() >= next_check {
+        if watch.has_signal() { fail hidden.error(:canceled) }
+        next_check = writer.position() + bytes_between_checks
+      }
+
+      writer.add(bytes)
+    }))
+
+    watch.cancel_at_signal(() => {
+      announce()
+      hidden.sync()
+      publish(hidden)
+    })
   } catch failure {
     _ = Disk.unlink(hidden.handle)
     fail failure
   }
 
   io.sync_parent(target)
+}
+
+fn publish(hidden: io.File) {
+  match Disk.publish(hidden.handle, even_if_canceled: false, stays_open: false) {
+    :done => {}
+    :failed(reason) => fail hidden.error(reason)
+    :canceled => fail hidden.error(:canceled)
+    else => fail hidden.error(:other)
+  }
 }
 
 // An empty file narrows the copy that replaces it, so one that's made here mustn't follow the

@@ -1,7 +1,8 @@
+import sockets { FakeSignals }
 import system { FakeDisk }
 import ./rings { Link }
 
-with Fs, Disk, FileInfo, FileControl = FakeDisk.new()
+with Fs, Disk, FileInfo, FileControl = FakeDisk.new(), Signals = FakeSignals.new()
 
 const small = Layout { page_count: 2, page_size: 100, slot_count: 2 }
 

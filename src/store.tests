@@ -1,9 +1,10 @@
 import file_details
+import sockets { FakeSignals }
 import system { FakeDisk }
 import ./copying
 import ./layout { Format }
 
-with Fs, Disk, FileInfo, FileControl = FakeDisk.new()
+with Fs, Disk, FileInfo, FileControl = FakeDisk.new(), Signals = FakeSignals.new()
 
 // Each slot is one block of eight sectors.
 const shape = Layout { page_count: 3, page_size: 4000, slot_count: 2 }
