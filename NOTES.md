@@ -45,7 +45,8 @@ an unfinished write, against rules 1, 5 and 10, and I accept that.
 - A `put` that comes before that turn is refused only then, but by its own line number, even if it
   was replaced or aborted. A missing or damaged store is reported ahead of any bad line.
 - `create` and `copy` replace only an empty file, and may leave one if they fail. An empty file is
-  otherwise taken for a missing store.
+  otherwise taken for a missing store. Of two that start on one name in the same instant, the winner
+  may take the other's empty file for one that was there before, and so have other permissions.
 - A signal that `create` or `copy` was started to ignore, as under `nohup`, is still ignored. One
   that comes after NEW has its name still ends the command, and NEW stays.
 - A store keeps the format that it was made in. A program from before `RINGSTO2` refuses a new store

@@ -25,8 +25,7 @@ pub fn make<E>(
   }
 
   // Runs that make the same file take turns by locking an empty one, which the first replaces.
-  if source is some(original) { reserve_name(path, original) }
-  placeholder = io.open_to_write(path)
+  placeholder = reserve_name(path, source) else io.open_to_write(path)
   turns.wait(placeholder, :writer)
   is_vacant = io.stat(path) is some(found) and found.kind is :file and found.size == 0
   if not is_vacant { fail io.error(path, :exists) }
@@ -96,7 +95,9 @@ fn publish(hidden: io.File) {
 
 // An empty file narrows the copy that replaces it, so one that's made here mustn't follow the
 // umask. If it can't be made, opening the name will say why.
-fn reserve_name(path: Path, source: Access) {
-  file = io.create_new(file_details.resolve_link(path), none) catch io.Error(_) { return }
-  access.give(file, source, none)
+fn reserve_name(path: Path, source: Access?) -> io.File? {
+  original = try source
+  file = io.create_new(file_details.resolve_link(path), none) catch io.Error(_) { return none }
+  access.give(file, original, none)
+  file
 }
