@@ -194,8 +194,8 @@ A version's *label* has its page, its number, its link and a count of the store'
   STORE, or to the empty file that it replaces.
 - None of its bytes is written until its permissions have been set and read back. That they then let
   nobody else read or write it who can't do so with STORE is checked on every copy.
-- Who owns it, that it keeps STORE's group and all the rights that it can, and that the permissions
-  are read from the disk rightly, are only tested.
+- It's only tested that the plan is what's set, that permissions are read from the disk rightly, who
+  owns the copy, and that it keeps STORE's group and all the rights that it can.
 
 **The reads.** What these say of the file assumes that it doesn't change during the call.
 - A header reads back as it was written, and so do a slot's label and contents.

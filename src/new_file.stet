@@ -24,6 +24,8 @@ pub fn make<E>(
     if source is some(original) { access.give(file, original, _) returned _ }
   }
 
+  claim never uses Disk.write_at except [file_changes.write_from, file_changes.Writer.add]
+
   // Runs that make the same file take turns by locking an empty one, which the first replaces.
   placeholder = reserve_name(path, source) else io.open_to_write(path)
   turns.wait(placeholder, :writer)

@@ -44,6 +44,8 @@ pub fn create_with<E>(
   fill: fn(fn([u8]) fails io.Error) fails E | io.Error,
   announce: fn() fails io.Error,
 ) {
+  claim before new_file.make(_, _, permissions, _, _) { permissions == source }
+
   new_file.make(path, shape.file_size(), source, add => {
     add(shape.encode_header())
     fill(add)
