@@ -1144,3 +1144,55 @@ test "whenever a signal comes, it ends the command, and leaves a whole store or 
     expect delay > 0s
   })
 }
+
+// After one commit, a crash cut short a transaction on pages 1 and 2.
+fn older_store_with_a_torn_write() -> List<u8> {
+  var bytes = first_format_file(7168, [
+    header(0x2547_7f4b_1057_331e, 3, 43, 2),
+    Sector { at: 4608, numbers: [0x1e57_1b7e_5e14_4605, 0, 1, 1, 1, 2, 7], text: "ann:333" },
+    Sector { at: 5120, numbers: [0x3056_394b_0718_3e22, 1, 2, 2, 1, 4, 5], text: "cy:10" },
+    Sector { at: 5632, numbers: [0x3328_6527_0871_2841, 1, 1, 0, 1, 2, 6], text: "bo:134" },
+  ])
+
+  bytes[6656..6660].copy_from("junk")
+  bytes
+}
+
+test "an older store with a torn write is sound, and every command treats it so" with scenarios {
+  scenarios.run(main, autostart: false, files: [("note", "from\na file")], () => {
+    scenarios.write_file("db", older_store_with_a_torn_write())
+    expect run_command("inspect db") == printed("""
+      pages: 3, page size: 43, slots: 2
+      page 0 slot 1 at byte 4608: version 1 -> page 1 version 1, committed, ring superseded
+      page 1 slot 0 at byte 5120: version 2 -> page 2 version 1, unfinished
+      page 1 slot 1 at byte 5632: version 1 -> page 0 version 1, committed
+      page 2 slot 1 at byte 6656: torn
+
+      """)
+    expect run_command("salvage db 1 2")
+      == failed(1, "the store isn't damaged, so read it with get")
+    expect run_command("put db -t 1=x -f 1=note") == failed(2, "page 1 is given twice")
+    succeed("put db -t 2=a=b -f 0=note")
+
+    not_committed = failed(1, "line 5: the input ended before the last writes were committed")
+    expect run_command("run db", input: "get 0\nget 1\nget 2\nput 1 5%25%0A\nget 1\n")
+      == CommandResult { ..not_committed, stdout: "from%0Aa file\nbo:134\na=b\n5%25%0A\n" }
+    expect run_command("copy db small --page-size 10")
+      == failed(1, "page 0 has 11 bytes, which wouldn't fit")
+  })
+}
+
+test "once a store is cut short, even its unfinished version can be salvaged" with scenarios {
+  scenarios.run(main, autostart: false, () => {
+    scenarios.write_file("cut", older_store_with_a_torn_write()[..5700])
+    stdout = """
+      pages: 3, page size: 43, slots: 2
+      page 0 slot 1 at byte 4608: version 1 -> page 1 version 1, committed, ring superseded
+      page 1 slot 0 at byte 5120: version 2 -> page 2 version 1, unfinished
+
+      """
+    wrong_size = failed(3, "the store is damaged: its size isn't what its header says")
+    expect run_command("inspect cut") == CommandResult { ..wrong_size, stdout }
+    expect run_command("salvage cut 1 2") == printed("cy:10")
+  })
+}
