@@ -58,11 +58,7 @@ fn open_source(path: Path, may_rescue: Bool) -> Source {
   // It takes the versions that recovery finds, or else, if it may, those that a rescue keeps.
   claim if succeeds {
     if result.rescue is some(rescued) {
-      may_rescue and any rescue.decide(_, _, _) returned decided {
-        result.versions.by_page == rescued.kept == decided.kept
-          and (rescued == decided or recovery.recover failed _)
-          and lists_as_decided(rescued, decided, result.slots.layout.page_count)
-      }
+      may_rescue and rescue.decide returned rescued and result.versions.by_page == rescued.kept
     } else {
       recovery.recover returned result.versions
     }
@@ -71,7 +67,8 @@ fn open_source(path: Path, may_rescue: Bool) -> Source {
   // If recovery finds that a committed version is missing, the list isn't empty.
   claim if succeeds and recovery.recover failed _ {
     result.rescue is some(decided)
-      and any page in 0..result.slots.layout.page_count { decided.is_listed(page) }
+      and decided.page_count == result.slots.layout.page_count
+      and any page in 0..decided.page_count { decided.is_listed(page) }
   }
 
   slots = store.open_flushed(path)
@@ -81,15 +78,8 @@ fn open_source(path: Path, may_rescue: Bool) -> Source {
   if recovered is some(versions) and has_right_size { return Source { slots, versions } }
   if not may_rescue { fail Damaged {} }
 
-  var decided = rescue.decide(pages, slots.layout.slot_count, has_right_size)
-  if recovered is none { decided.list_all_if_none(slots.layout.page_count) }
+  decided = rescue.decide(pages, slots.layout.page_count, slots.layout.slot_count, has_right_size)
   Source { slots, versions: Versions.of(decided.kept) else fail Damaged {}, rescue: decided }
-}
-
-// It lists the same pages, unless `decided` lists none.
-spec fn lists_as_decided(rescued: Rescue, decided: Rescue, page_count: Size) -> Bool {
-  (every page in 0..page_count { rescued.is_listed(page) == decided.is_listed(page) })
-    or every page in 0..page_count { rescued.is_listed(page) and not decided.is_listed(page) }
 }
 
 fn Source.read(self, page: Size) -> List<u8> {
@@ -142,9 +132,9 @@ fn Source.slot_bytes(self, shape: Layout, page: Size, slot: Size) -> List<u8> {
 }
 
 // It doesn't use `io.with_stdout`, which would choose the exit code if the output were lost.
-fn print_list(decided: Rescue, page_count: Size) {
+fn print_list(decided: Rescue) {
   var lines = ""
-  for page in 0..page_count {
+  for page in 0..decided.page_count {
     if decided.is_listed(page) {
       lines.add("page {page}: kept version {decided.version(page)}\n")
     }
@@ -181,7 +171,6 @@ pub fn copy_store(from: Path, to: Path, options: Options = Options {}) {
   if io.stat(to) is some(found) and found.size > 0 { fail io.error(to, :exists) }
 
   permissions = access.of(source.slots.file)
-  page_count = source.slots.layout.page_count
   rescued = copy source.rescue
   var held: Source? = source
   slot_file.create_with(
@@ -199,7 +188,7 @@ pub fn copy_store(from: Path, to: Path, options: Options = Options {}) {
       if rescued is not none { held = none }
     },
     announce: () => {
-      if rescued is some(decided) { print_list(decided, page_count) }
+      if rescued is some(decided) { print_list(decided) }
     },
   )
 }

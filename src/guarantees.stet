@@ -112,8 +112,8 @@ pub proof fn a_rescue_keeps_only_commits(
   decided: Rescue,
 ) {
   require is_new(start), is_history(start, history), is_remains(start, history, remains)
-  require rescue.decide(remains, slot_count, has_right_size) returns _,
-    rescue.decide(remains, slot_count, has_right_size) == decided
+  require rescue.decide(remains, start.pages.size, slot_count, has_right_size) returns _,
+    rescue.decide(remains, start.pages.size, slot_count, has_right_size) == decided
   claim every page, version in decided.kept {
     version <= version_after(start, history, page) and rescue.is_there(remains[page], version)
   }
@@ -141,8 +141,8 @@ pub proof fn a_rescue_lists_every_loss(
   page: Size,
 ) {
   require is_new(start), is_history(start, history), is_remains(start, history, remains)
-  require rescue.decide(remains, slot_count, has_right_size) returns _,
-    rescue.decide(remains, slot_count, has_right_size) == decided
+  require rescue.decide(remains, start.pages.size, slot_count, has_right_size) returns _,
+    rescue.decide(remains, start.pages.size, slot_count, has_right_size) == decided
   require slots_after(start, history).get(page) is some(sound)
     and sound.size == slot_count
     and every at, slot in (remains.get(page) else []) { slot is :torn or sound.get(at) == slot }
@@ -164,8 +164,8 @@ pub proof fn a_rescue_lists_every_shift(
   page: Size,
 ) {
   require is_new(start), is_history(start, history), is_remains(start, history, remains)
-  require rescue.decide(remains, slot_count, false) returns _,
-    rescue.decide(remains, slot_count, false) == decided
+  require rescue.decide(remains, start.pages.size, slot_count, false) returns _,
+    rescue.decide(remains, start.pages.size, slot_count, false) == decided
   require slots_after(start, history).get(page) is some(sound) and sound.size == slot_count
   require every each, slots in remains {
     every at, slot in slots {

@@ -2,40 +2,27 @@
 //
 // A transaction starts only once every unfinished write has been wiped, and its total is higher
 // than that of any that committed. So only the versions with the highest total can be unfinished.
-import ./recovery { Slot, Truth, has_true_remains }
+import ./recovery { Damaged, Slot, Truth, has_true_remains }
 import ./rings { Label }
 
-// The decisions on the pages that were scanned. The file may have been cut off before the others.
-// Every page from `listed_from` on is listed, whatever its slots show.
-pub type Rescue { pub readonly kept: List<Size>, is_in_doubt: List<Bool>, listed_from: Size }
-  claim @listed_from <= @is_in_doubt.size
+// The decisions on the pages that were scanned. The file was cut off before any others.
+pub type Rescue { pub readonly page_count: Size, pub readonly kept: List<Size>, listed: List<Bool> }
 
 // The version that the page gets, which is 0 if it's left unwritten.
 pub fn Rescue.version(self, page: Size) -> Size { @kept.get(page) else 0 }
 
 // The page may have lost a commit.
-pub fn Rescue.is_listed(self, page: Size) -> Bool { page >= @listed_from or @is_in_doubt[page] }
+pub fn Rescue.is_listed(self, page: Size) -> Bool { @listed.get(page) else true }
 
-// For a store that's known to lack a committed version. If no slot shows whose, it may be any
-// page's.
-pub fn Rescue.list_all_if_none(edit self, page_count: Size) {
-  claim @kept == old @kept
-  claim every page: Size {
-    @is_listed(page)
-      == ((old self).is_listed(page)
-        or every each in 0..page_count { not (old self).is_listed(each) })
-  }
-
-  for page in 0..page_count {
-    if @is_listed(page) { return }
-  }
-
-  @listed_from = 0
-}
-
-// A page with fewer slots than `slot_count` has had the rest cut off.
-pub fn decide(pages: [List<Slot>], slot_count: Size, has_right_size: Bool) -> Rescue {
-  claim result.kept.size == pages.size
+// `pages` has what's left of a store of `page_count` pages, each of which had `slot_count` slots.
+pub fn decide(
+  pages: [List<Slot>],
+  page_count: Size,
+  slot_count: Size,
+  has_right_size: Bool,
+) -> Rescue {
+  require pages.size <= page_count
+  claim result.page_count == page_count and result.kept.size == pages.size
   claim every page, version in result.kept { is_there(pages[page], version) }
 
   // Whatever has been lost, it keeps no version that wasn't committed.
@@ -47,18 +34,43 @@ pub fn decide(pages: [List<Slot>], slot_count: Size, has_right_size: Bool) -> Re
 
   claim keeps_enough(pages, result.kept)
 
-  // It lists just the pages that it should.
+  // It lists just the pages that are suspect, or every page if a version is missing and none is.
   claim every page: Size {
     result.is_listed(page)
-      == (page >= pages.size
-        or shows_loss(pages[page], slot_count, result.kept[page])
-        or has_later_link(pages, page, result.kept[page])
-        or not (has_right_size or is_anchored(pages, slot_count, page)))
+      == (is_suspect(pages, slot_count, has_right_size, result.kept, page)
+        or (recovery.recover(pages) fails Damaged and every each in 0..page_count {
+          not is_suspect(pages, slot_count, has_right_size, result.kept, each)
+        }))
   }
 
   kept = newest_known(pages)
-  listed_from = if has_right_size { pages.size } else { count_anchored(pages, slot_count) }
-  Rescue { kept, is_in_doubt: find_doubts(pages, slot_count, kept), listed_from }
+  var listed = find_losses(pages, slot_count, kept)
+  if not has_right_size { listed[count_anchored(pages, slot_count)..].fill(true) }
+
+  // If no slot shows whose version is missing, it may be any page's.
+  lists_nothing = listed.size == page_count and not listed.has(true)
+  if lists_nothing and lacks_a_version(pages) { listed.fill(true) }
+  Rescue { page_count, kept, listed }
+}
+
+fn lacks_a_version(pages: [List<Slot>]) -> Bool {
+  _ = recovery.recover(pages) catch Damaged(_) { return true }
+  false
+}
+
+// Something in the file shows that this page may have lost a commit.
+spec fn is_suspect(
+  pages: [List<Slot>],
+  slot_count: Int,
+  has_right_size: Bool,
+  kept: [Size],
+  page: Int,
+) -> Bool {
+  slots = pages.get(page) else return true
+  version = kept.get(page) else return true
+  shows_loss(slots, slot_count, version)
+    or has_later_link(pages, page, version)
+    or not (has_right_size or is_anchored(pages, slot_count, page))
 }
 
 pub spec fn is_there(slots: [Slot], version: Int) -> Bool {
@@ -213,7 +225,7 @@ fn names_a_stranger(pages: [List<Slot>], label: Label) -> Bool {
   })
 }
 
-fn find_doubts(pages: [List<Slot>], slot_count: Size, kept: [Size]) -> List<Bool> {
+fn find_losses(pages: [List<Slot>], slot_count: Size, kept: [Size]) -> List<Bool> {
   require kept.size == pages.size
   claim result.size == pages.size
   claim every page, version in kept {
@@ -221,14 +233,14 @@ fn find_doubts(pages: [List<Slot>], slot_count: Size, kept: [Size]) -> List<Bool
       == (shows_loss(pages[page], slot_count, version) or has_later_link(pages, page, version))
   }
 
-  var is_in_doubt = List.filled_by(pages.size, page => {
+  var has_loss = List.filled_by(pages.size, page => {
     pages[page].size < slot_count or pages[page].any(slot => may_be_later(slot, kept[page]))
   })
 
   for from, slots in pages {
     for at, slot in slots {
       invariant every page, version in kept {
-        is_in_doubt[page]
+        has_loss[page]
           == (shows_loss(pages[page], slot_count, version)
             or has_later_link(pages[..from], page, version)
             or links_past(slots[..at], page, version))
@@ -236,12 +248,12 @@ fn find_doubts(pages: [List<Slot>], slot_count: Size, kept: [Size]) -> List<Bool
 
       :intact(label) = slot else continue
       if kept.get(label.next.page) is some(version) and label.next.version > version {
-        is_in_doubt[label.next.page] = true
+        has_loss[label.next.page] = true
       }
     }
   }
 
-  is_in_doubt
+  has_loss
 }
 
 // The slot has, or may have had, word of a later version of its page than this one.

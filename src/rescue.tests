@@ -83,7 +83,15 @@ fn World.is_known(self, label: Label, labels: [Label]) -> Bool {
   false
 }
 
-fn World.model(self, damaged: [List<Slot>], has_right_size: Bool, page: Size) -> (Size, Bool) {
+// Returns each page's kept version, and whether it's listed.
+fn World.model(self, damaged: [List<Slot>], has_right_size: Bool) -> List<(Size, Bool)> {
+  answers = List.filled_by(@pages.size, page => @model_page(damaged, has_right_size, page))
+  if answers.any(((_, is_listed)) => is_listed) { return answers }
+  _ = recovery.recover(damaged) catch Damaged(_) { return answers.map(((kept, _)) => (kept, true)) }
+  answers
+}
+
+fn World.model_page(self, damaged: [List<Slot>], has_right_size: Bool, page: Size) -> (Size, Bool) {
   labels = intact_labels(damaged)
   own = labels.filter(label => label.page == page)
   kept = own.filter(label => @is_known(label, labels)).map(label => label.version).max() else 0
@@ -118,10 +126,10 @@ test "a rescue agrees with a plain model, keeps nothing unfinished, and lists ea
     // A file that's too long has all of its slots.
     has_right_size = rng.below(2) == 0
     if not has_right_size and rng.below(3) > 0 { damaged = cut(damaged, rng.below(4 * slot_count)) }
-    rescue = decide(damaged, slot_count, has_right_size)
+    rescue = decide(damaged, 4, slot_count, has_right_size)
+    expected = world.model(damaged, has_right_size)
     for page, committed in world.versions.by_page {
-      expect (rescue.version(page), rescue.is_listed(page))
-        == world.model(damaged, has_right_size, page)
+      expect (rescue.version(page), rescue.is_listed(page)) == expected[page]
       expect rescue.version(page) <= committed
       expect may_go_blank or rescue.is_listed(page) or rescue.version(page) == committed
     }
@@ -135,14 +143,14 @@ test "an unfinished transaction vouches for the one before it, but isn't kept" {
   world.attempt([0, 1])
   world.attempt([2, 1], lost: [1])
   world.pages[1][1] = :torn
-  rescue = decide(world.pages, 2, has_right_size: true)
+  rescue = decide(world.pages, 3, 2, has_right_size: true)
   expect rescue.kept == [1, 0, 0] and listed(rescue) == [1, 2]
 }
 
 test "a backup with one spoiled page loses only that page" {
   var world = World([3, 1, 2], 2)
   world.pages[1][1] = each(Slot.torn, :blank)
-  rescue = decide(world.pages, 2, has_right_size: true)
+  rescue = decide(world.pages, 3, 2, has_right_size: true)
   expect rescue.kept == [3, 0, 2] and listed(rescue) == [1]
 }
 
@@ -153,12 +161,12 @@ test "an unfinished write that the disk brings back isn't kept, if its link give
   world.attempt([1])
   for _ in 0..each(0..4) { world.attempt([2]) }
   world.pages[0][1] = unfinished
-  rescue = decide(world.pages, 2, has_right_size: true)
+  rescue = decide(world.pages, 3, 2, has_right_size: true)
   expect rescue.kept == world.versions.by_page and listed(rescue) == [0]
 }
 
 test "a link to a page that doesn't exist closes no ring" {
   stray = Label { page: 0, version: 1, next: Link { page: 1 << 40, version: 1 }, total: 1 }
-  rescue = decide([[:blank, :intact(stray)]], 2, has_right_size: true)
+  rescue = decide([[:blank, :intact(stray)]], 1, 2, has_right_size: true)
   expect rescue.kept == [0] and rescue.is_listed(0)
 }
