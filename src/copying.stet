@@ -8,6 +8,7 @@ import ./rescue { Rescue }
 import ./rings { Versions }
 import ./slot_file { SlotFile }
 import ./store
+import ./survey
 import ./turns
 
 // With its last line, a piece is under the 4,096 bytes that a pipe takes whole or not at all. So a
@@ -65,20 +66,25 @@ fn open_source(path: Path, may_rescue: Bool) -> Source {
   }
 
   // If recovery finds that a committed version is missing, the list isn't empty.
-  claim if succeeds and recovery.recover failed _ {
-    result.rescue is some(decided)
-      and decided.page_count == result.slots.layout.page_count
-      and any page in 0..decided.page_count { decided.is_listed(page) }
+  claim every SlotFile.scan_remains(_) returned pages {
+    if succeeds and recovery.recover(pages) fails Damaged(_) {
+      result.rescue is some(decided)
+        and decided.page_count == result.slots.layout.page_count
+        and any page in 0..decided.page_count { decided.is_listed(page) }
+    }
   }
 
   slots = store.open_flushed(path)
-  pages = if may_rescue { slots.scan_remains() } else { slots.scan() }
-  recovered: Versions? = recovery.recover(pages) catch Damaged(_) { none }
-  has_right_size = slots.has_right_size()
-  if recovered is some(versions) and has_right_size { return Source { slots, versions } }
-  if not may_rescue { fail Damaged {} }
+  if not may_rescue {
+    versions = recovery.recover(slots.scan())
+    return Source { slots, versions }
+  }
 
-  decided = rescue.decide(pages, slots.layout.page_count, slots.layout.slot_count, has_right_size)
+  found = survey.of(slots)
+  if found.sound_versions() is some(versions) { return Source { slots, versions } }
+
+  decided =
+    rescue.decide(found.pages, found.shape.page_count, found.shape.slot_count, found.has_right_size)
   Source { slots, versions: Versions.of(decided.kept) else fail Damaged {}, rescue: decided }
 }
 

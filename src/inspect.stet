@@ -1,10 +1,10 @@
 // Looks at a store's slots without changing them, even if the store is damaged.
 import io
-import ./layout { Layout }
-import ./recovery { Damaged, Slot }
+import ./recovery
 import ./rings { Label, Verdict }
-import ./slot_file { BadFile, SlotFile }
+import ./slot_file
 import ./store { Refusal }
+import ./survey { Survey }
 
 pub data NotDamaged {}
 
@@ -20,17 +20,13 @@ fn describe_version(label: Label, is_head: Bool, verdict: Verdict) -> Text {
   "version {label.version} -> page {label.next.page} version {label.next.version}, {state}"
 }
 
-data Scan { shape: Layout, pages: List<List<Slot>>, has_right_size: Bool }
-
 // The lock ends when this returns, so that a pager doesn't hold up writers.
-fn scan(path: Path) -> Scan {
-  slots = slot_file.open_to_read(path)
-  Scan { shape: slots.layout, pages: slots.scan_remains(), has_right_size: slots.has_right_size() }
-}
+fn survey_store(path: Path) -> Survey { survey.of(slot_file.open_to_read(path)) }
 
 // Prints a line for each slot that isn't empty, and then fails if the store is damaged.
 pub fn print_slots(path: Path) {
-  Scan { shape, pages, has_right_size } = scan(path)
+  found = survey_store(path)
+  Survey { shape, pages, .. } = found
   verdicts = recovery.verdicts(pages)
   io.with_stdout(add => {
     add("pages: {shape.page_count}, page size: {shape.page_size}, slots: {shape.slot_count}\n")
@@ -48,8 +44,7 @@ pub fn print_slots(path: Path) {
     }
   })
 
-  if not has_right_size { fail BadFile.wrong_size }
-  _ = recovery.recover(pages)
+  _ = found.check()
 }
 
 // Returns any intact version from a damaged store, where there's no telling what had committed. A
@@ -57,12 +52,6 @@ pub fn print_slots(path: Path) {
 pub fn salvage(path: Path, page: Size, version: Size) -> List<u8> {
   slots = slot_file.open_to_read(path)
   if page >= slots.layout.page_count { fail Refusal.no_such_page(page, slots.layout.page_count) }
-  if not is_damaged(slots) { fail NotDamaged {} }
+  if not survey.is_damaged(slots) { fail NotDamaged {} }
   slots.read_version(page, version) else fail Refusal.version_not_kept(page, version)
-}
-
-fn is_damaged(slots: SlotFile) -> Bool {
-  if not slots.has_right_size() { return true }
-  _ = recovery.recover(slots.scan()) catch Damaged(_) { return true }
-  false
 }
