@@ -3,6 +3,7 @@ import cli
 import io
 import ./access
 import ./layout { Layout, PageCount, PageSize, SlotCount }
+import ./new_file { Draft }
 import ./recovery { Damaged }
 import ./rescue { Rescue }
 import ./rings { Versions }
@@ -137,6 +138,14 @@ fn Source.slot_bytes(self, shape: Layout, page: Size, slot: Size) -> List<u8> {
   }
 }
 
+// Adds all the bytes of the copy.
+fn Source.write_copy(self, shape: Layout, add: fn([u8]) fails io.Error) {
+  add(shape.encode_header())
+  for page in 0..shape.page_count {
+    for slot in 0..shape.slot_count { add(@slot_bytes(shape, page, slot)) }
+  }
+}
+
 // It doesn't use `io.with_stdout`, which would choose the exit code if the output were lost.
 fn print_list(decided: Rescue) {
   var lines = ""
@@ -157,14 +166,25 @@ fn print_list(decided: Rescue) {
 // Makes a store at `to` with the committed version of each page of the one at `from`.
 pub fn copy_store(from: Path, to: Path, options: Options = Options {}) {
   // It changes no file but by making the new store, which has room for every written page's number.
-  claim never uses files except [files.read, turns.wait, io.File.sync, slot_file.create_with]
-  claim before slot_file.create_with(path, shape, _, _, _) {
-    path == to and shape.format is :marked and Source.check_fit(_, shape) returned _
+  claim never uses files except [
+    files.read,
+    turns.wait,
+    io.File.sync,
+    new_file.draft,
+    Draft.publish_after,
+  ]
+
+  claim before new_file.draft(path, size, _, _) {
+    path == to and any Source.check_fit(_, shape) returned _ { size == shape.file_size() }
+  }
+
+  claim before Source.write_copy(_, shape, _) {
+    shape.format is :marked and Source.check_fit(_, shape) returned _
   }
 
   // The new store's permissions come from the old one's.
-  claim before slot_file.create_with(_, _, permissions, _, _) {
-    permissions is some(original)
+  claim before new_file.draft(_, _, permissions, _) {
+    permissions is :copied(original)
       and any open_source(_, _) returned opened { access.of(opened.slots.file) returned original }
   }
 
@@ -176,25 +196,13 @@ pub fn copy_store(from: Path, to: Path, options: Options = Options {}) {
   // store may be the source itself, or one that's being copied the other way.
   if io.stat(to) is some(found) and found.size > 0 { fail io.error(to, :exists) }
 
-  permissions = access.of(source.slots.file)
-  rescued = copy source.rescue
-  var held: Source? = source
-  slot_file.create_with(
-    to,
-    shape,
-    permissions,
-    add => {
-      reading = held else panic("the slots are added only once")
-      for page in 0..shape.page_count {
-        for slot in 0..shape.slot_count { add(reading.slot_bytes(shape, page, slot)) }
-      }
+  permissions = new_file.Permissions.copied(access.of(source.slots.file))
+  draft = new_file.draft(to, shape.file_size(), permissions, add => source.write_copy(shape, add))
+  Source { slots, rescue: decided, .. } = take source
+  rescued = decided else return draft.publish()
 
-      // Whoever reads the list could otherwise wait for the source forever, behind a writer. No
-      // writer changes a damaged store.
-      if rescued is not none { held = none }
-    },
-    announce: () => {
-      if rescued is some(decided) { print_list(decided) }
-    },
-  )
+  // Close the store first. Whoever reads the list could otherwise wait for it forever, behind a
+  // writer. No writer changes a damaged store.
+  _ = take slots
+  draft.publish_after(() => print_list(rescued))
 }

@@ -14,22 +14,20 @@ const cleanup_time = 30s
 pub data Interrupted { signal: SignalKind }
 
 // It has no level if signals can't be caught here, as in any task but the main one.
-pub type Watch { level: Int? }
+pub unique type Watch { level: Int? } must finish
 
-// If a signal comes while `work` runs, this fails with Interrupted, however `work` ends.
-pub fn watch<E>(work: fn(Watch) fails E) {
+// Holds the signals back until the result's `end`.
+pub fn watch() -> Watch {
   caught = Signals.catch([:int, :term, :hup], mutes: false, ms: cleanup_time.ms())
-  :held(level, _) = caught else return work(Watch { level: none })
-  work(Watch { level }) catch failure {
-    release(level)
-    fail failure
-  }
-
-  release(level)
+  Watch { level: if caught is :held(level, _) { level } else { none } }
 }
 
-fn release(level: Int) {
-  if Signals.release(level, failed: false) is some(signal) { fail Interrupted { signal } }
+// Fails with Interrupted if a signal has come.
+pub fn Watch.end(take self) {
+  Watch { level } = take self
+  if level is some(held) and Signals.release(held, failed: false) is some(signal) {
+    fail Interrupted { signal }
+  }
 }
 
 pub fn Watch.has_signal(self) -> Bool {

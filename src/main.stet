@@ -7,6 +7,7 @@ import ./copying { Misfit }
 import ./inspect { NotDamaged }
 import ./interrupts { Interrupted }
 import ./layout { Layout, PageCount, PageSize, SlotCount }
+import ./new_file { Draft }
 import ./recovery { Damaged }
 import ./session { BadLine, Unacknowledged }
 import ./slot_file { BadFile }
@@ -18,7 +19,8 @@ claim never uses files except [
   files.read,
   turns.wait,
   io.File.sync,
-  slot_file.create_with,
+  new_file.draft,
+  Draft.publish_after,
   store.open_to_write,
   Writer.commit,
   Writer.forget,

@@ -1,6 +1,5 @@
 // A store's file, seen as numbered slots. It knows nothing of transactions.
 import io
-import ./access { Access }
 import ./layout { Layout, Mark, header_size, label_size }
 import ./new_file
 import ./recovery { Slot, slot_for }
@@ -19,37 +18,19 @@ pub type SlotFile { pub readonly file: io.File, pub readonly layout: Layout }
 
 // Makes a file of blank slots.
 pub fn create(path: Path, shape: Layout) {
-  create_with(
-    path,
-    shape,
-    none,
-    add => {
-      // Every byte is really written, so that a commit never has to find room on the disk.
-      blank = shape.blank_slot()
-      var chunk = List<u8>()
-      while chunk.size < min(chunk_size, shape.file_size()) { chunk.extend(blank) }
-      for at in header_size..shape.file_size() by chunk.size {
-        add(chunk.first_items(shape.file_size() - at))
-      }
-    },
-    announce: () => {},
-  )
-}
-
-// Makes a file of the slots that `fill` adds, as `new_file.make` does.
-pub fn create_with<E>(
-  path: Path,
-  shape: Layout,
-  source: Access?,
-  fill: fn(fn([u8]) fails io.Error) fails E | io.Error,
-  announce: fn() fails io.Error,
-) {
-  claim before new_file.make(_, _, permissions, _, _) { permissions == source }
-
-  new_file.make(path, shape.file_size(), source, add => {
+  draft = new_file.draft(path, shape.file_size(), :usual, add => {
     add(shape.encode_header())
-    fill(add)
-  }, announce)
+
+    // Every byte is really written, so that a commit never has to find room on the disk.
+    blank = shape.blank_slot()
+    var chunk = List<u8>()
+    while chunk.size < min(chunk_size, shape.file_size()) { chunk.extend(blank) }
+    for at in header_size..shape.file_size() by chunk.size {
+      add(chunk.first_items(shape.file_size() - at))
+    }
+  })
+
+  draft.publish()
 }
 
 // Waits for any writer that came first, and keeps writers out until the result is dropped.
