@@ -7,16 +7,20 @@ import server/scenarios {
 }
 import unix { SignalKind }
 
-// Runs a test's commands on a machine with a store of three pages, two of which are written.
+// Runs a test's commands on a machine that has only a short text file, "note".
+fn with_machine(scene: fn()) {
+  scenarios.run(main, autostart: false, files: [("note", "from\na file")], scene)
+}
+
+// That machine also has "db", a store of three pages, two of which are written. Its slots have
+// 1,024 bytes each, and start at byte 4,096.
 fn with_store(scene: fn()) {
-  scenarios.run(main, autostart: false, files: [("note", "from\na file")], () => {
-    expect run_command("create db --pages 3 --page-size 600 --slots 2") == CommandResult {}
-    expect run_command("put db -t 0=ann -t 1=bo") == CommandResult {}
+  with_machine(() => {
+    succeed("create db --pages 3 --page-size 600 --slots 2")
+    succeed("put db -t 0=ann -t 1=bo")
     scene()
   })
 }
-
-const every_page: List<Text> = ["get db 0", "get db 1", "get db 2"]
 
 fn printed(stdout: Str) -> CommandResult { CommandResult { stdout } }
 
@@ -24,11 +28,44 @@ fn failed(exit_code: Int, message: Str) -> CommandResult {
   CommandResult { exit_code, stderr: "ringstore: {message}\n" }
 }
 
+const damaged = failed(3, "the store is damaged: a committed version is missing")
+const wrong_size = failed(3, "the store is damaged: its size isn't what its header says")
+const no_header = failed(3, "the file isn't a store, or its header is damaged")
+
+fn succeed(command: Str) { expect run_command(command) == printed("") }
+
+const every_page: List<Text> = ["get db 0", "get db 1", "get db 2"]
+const every_copied_page: List<Text> = ["get new 0", "get new 1", "get new 2"]
+
+fn stored_pages() -> List<Text> { every_page.map(get => run_command(get).stdout) }
+
+fn copied_pages() -> List<Text> { every_copied_page.map(get => run_command(get).stdout) }
+
+fn has_no_copy() -> Bool { (scenarios.read_file_bytes("new") else []).is_empty() }
+
+fn bytes_of(name: Str) -> List<u8> {
+  scenarios.read_file_bytes(name) else panic("the test has made that file")
+}
+
+fn store_bytes() -> List<u8> { bytes_of("db") }
+
+fn flip_byte(at: Size) {
+  var bytes = store_bytes()
+  bytes[at] ^= 1
+  scenarios.write_file("db", bytes)
+}
+
+fn fill_bytes(at: Size, size: Size, byte: u8) {
+  var bytes = store_bytes()
+  bytes[at..at + size].fill(byte)
+  scenarios.write_file("db", bytes)
+}
+
 test "get prints what put wrote" with scenarios {
   with_store(() => {
     expect run_command("get db 2") == printed("")
-    expect run_command("put db -t 1= -f 2=note") == printed("")
-    expect every_page.map(get => run_command(get).stdout) == ["ann", "", "from\na file"]
+    succeed("put db -t 1= -f 2=note")
+    expect stored_pages() == ["ann", "", "from\na file"]
     expect run_command("get db 1 --version 1") == printed("bo")
   })
 }
@@ -43,14 +80,13 @@ test "a command that's refused says why, and changes no page" with scenarios {
     expect run_command("put db -t 0=x -f 1=gone") == failed(1, "\"gone\": no such file or folder")
     expect run_command("get db 0 --version 2")
       == failed(1, "the store doesn't have version 2 of page 0")
-    expect run_command("put note -t 0=x")
-      == failed(3, "the file isn't a store, or its header is damaged")
+    expect run_command("put note -t 0=x") == no_header
     expect run_command("create db --pages 9").exit_code == 1
     for wrong in ["put db", "get db -1", "create new --pages 0", "create new --pages 1 --slots 1"] {
       expect run_command(wrong).exit_code == 2
     }
 
-    expect every_page.map(get => run_command(get).stdout) == ["ann", "bo", ""]
+    expect stored_pages() == ["ann", "bo", ""]
   })
 }
 
@@ -59,10 +95,10 @@ test "whatever fails, a put happens whole or not at all" with scenarios {
 }
 
 test "whatever fails while a store is made, it can be made and then keeps a commit" with scenarios {
-  scenarios.run(main, autostart: false, () => {
+  with_machine(() => {
     simulate(() => { _ = run_command("create db --pages 2") })
     _ = run_command("create db --pages 2")  // This is refused if the first got far enough.
-    expect run_command("put db -t 0=x -t 1=y") == printed("")
+    succeed("put db -t 0=x -t 1=y")
     scenarios.power_loss()
     expect run_command("get db 1") == printed("y")
   })
@@ -96,8 +132,8 @@ const every_command: List<Text> = [
 test "any two commands take turns, whether or not the store has been made" with scenarios {
   set_time_limit(120s)
   (first, second, is_made) = (each(every_command), each(every_command), each(false, true))
-  scenarios.run(main, autostart: false, () => {
-    if is_made { expect run_command("create new --pages 1") == printed("") }
+  with_machine(() => {
+    if is_made { succeed("create new --pages 1") }
     check_concurrent(
       first,
       second,
@@ -112,7 +148,7 @@ test "a session reads its own writes, and keeps only those that it commits" with
   lines = ["put 0 x", "get 0", "abort", "get 0", "", "put 2 a", "put 2 5%25%0A", "commit", "get 2"]
   with_store(() => {
     expect run_command("run db", input: lines.join("\n")) == printed("x\nann\ncommitted\n5%25%0A\n")
-    expect every_page.map(get => run_command(get).stdout) == ["ann", "bo", "5%\n"]
+    expect stored_pages() == ["ann", "bo", "5%\n"]
   })
 }
 
@@ -171,7 +207,7 @@ test "the script that feeds a session can read the store between its puts" with 
     process.type_text("put 1 {feeder.stdout()}\ncommit\n")
     process.close_input()
     expect process.wait_for_exit(1s) == 0 and process.stdout() == "committed\n"
-    expect every_page.map(get => run_command(get).stdout) == ["new", "ann", ""]
+    expect stored_pages() == ["new", "ann", ""]
   })
 }
 
@@ -235,14 +271,14 @@ test "a session answers as a plain model does, and settles the store whatever it
     flip_byte(9216)
     var pages: List<Text> = ["ann", "bo", ""]
     expect run_command("run db", input: input_of(lines)) == model_run(lines, edit pages)
-    expect every_page.map(get => run_command(get).stdout) == pages
+    expect stored_pages() == pages
     expect not run_command("inspect db").stdout.contains("torn")
   })
 }
 
 test "a bad put is reported by its own line, even if it's replaced or aborted" with scenarios {
-  scenarios.run(main, autostart: false, files: [("note", "not a store\n")], () => {
-    expect run_command("create db --pages 2 --page-size 4") == printed("")
+  with_machine(() => {
+    succeed("create db --pages 2 --page-size 4")
     expect run_command("run db", input: "put 0 a\nabort\nput 1 b\nget 1\nget 0\ncommit\n")
       == printed("b\n\ncommitted\n")
     expect run_command("run db", input: "put 0 a\nput 9 b\nabort\nput 1 c\ncommit\n")
@@ -254,8 +290,7 @@ test "a bad put is reported by its own line, even if it's replaced or aborted" w
       page 1 slot 1 at byte 6144: version 1 -> page 1 version 1, committed, ring closed
 
       """)
-    expect run_command("run note", input: "put 0 a\nabort\n")
-      == failed(3, "the file isn't a store, or its header is damaged")
+    expect run_command("run note", input: "put 0 a\nabort\n") == no_header
   })
 }
 
@@ -322,21 +357,11 @@ test "no other command gets between a session's read and its commit" with scenar
   )
 }
 
-fn store_bytes() -> List<u8> {
-  scenarios.read_file_bytes("db") else panic("the scene has a store")
-}
-
-fn flip_byte(at: Size) {
-  var bytes = store_bytes()
-  bytes[at] ^= 1
-  scenarios.write_file("db", bytes)
-}
-
 test "inspect tells a superseded ring from an unfinished one" with scenarios {
   with_store(() => {
     expect run_command("inspect db").stdout.count("committed, ring closed") == 2
-    expect run_command("put db -t 1=x") == printed("")
-    expect run_command("put db -t 1=y -t 2=y") == printed("")
+    succeed("put db -t 1=x")
+    succeed("put db -t 1=y -t 2=y")
     flip_byte(9216)
     expect run_command("inspect db") == printed("""
       pages: 3, page size: 600, slots: 2
@@ -346,7 +371,7 @@ test "inspect tells a superseded ring from an unfinished one" with scenarios {
       page 2 slot 1 at byte 9216: torn
 
       """)
-    expect every_page.map(get => run_command(get).stdout) == ["ann", "x", ""]
+    expect stored_pages() == ["ann", "x", ""]
     expect run_command("salvage db 1 3")
       == failed(1, "the store isn't damaged, so read it with get")
   })
@@ -354,11 +379,10 @@ test "inspect tells a superseded ring from an unfinished one" with scenarios {
 
 test "a damaged store can only be inspected and salvaged" with scenarios {
   with_store(() => {
-    expect run_command("put db -t 2=x") == printed("")
+    succeed("put db -t 2=x")
     flip_byte(5120)
     for command in ["get db 1", "put db -t 1=x", "run db"] {
-      expect run_command(command)
-        == failed(3, "the store is damaged: a committed version is missing")
+      expect run_command(command) == damaged
     }
 
     listing = run_command("inspect db")
@@ -383,12 +407,11 @@ test "whatever size a store has become, just its whole versions are listed and s
   size = 4096 + 1024 * each(0..=8) + each(-1, 0, 1)
   if size < 4096 or size == 10_240 { return }
   with_store(() => {
-    expect run_command("put db -t 1=cy -t 2=di") == printed("")
+    succeed("put db -t 1=cy -t 2=di")
     var bytes = store_bytes()
     bytes.grow_to(size, 0)
     scenarios.write_file("db", bytes[..size])
 
-    wrong_size = failed(3, "the store is damaged: its size isn't what its header says")
     for command in ["get db 0", "put db -t 0=x", "run db"] {
       expect run_command(command) == wrong_size
     }
@@ -427,7 +450,7 @@ fn first_format_store() -> List<u8> {
 }
 
 test "a store in the first format opens and takes commits" with scenarios {
-  scenarios.run(main, autostart: false, () => {
+  with_machine(() => {
     scenarios.write_file("db", first_format_store())
     expect run_command("run db", input: "get 0\nget 2\nput 2 cy:5\nput 0 ann:1\ncommit\n")
       == printed("ann:333\n\ncommitted\n")
@@ -436,27 +459,17 @@ test "a store in the first format opens and takes commits" with scenarios {
 }
 
 test "a store in the first format is wiped with zeros, and keeps its header" with scenarios {
-  scenarios.run(main, autostart: false, () => {
+  with_machine(() => {
     scenarios.write_file("db", first_format_store())
     flip_byte(6656)
     expect run_command("inspect db").stdout.contains("page 2 slot 1 at byte 6656: torn")
-    expect run_command("run db") == printed("")
+    succeed("run db")
     expect store_bytes() == first_format_store()
   })
 }
 
-const damaged = failed(3, "the store is damaged: a committed version is missing")
-
-fn fill_bytes(at: Size, size: Size, byte: u8) {
-  var bytes = store_bytes()
-  bytes[at..at + size].fill(byte)
-  scenarios.write_file("db", bytes)
-}
-
-fn succeed(command: Str) { expect run_command(command) == printed("") }
-
 test "a store whose slots are all zeroed isn't taken for a new one" with scenarios {
-  scenarios.run(main, autostart: false, () => {
+  with_machine(() => {
     succeed("create db --pages 8")
     for n in 1..=5 { succeed("put db -t 0=a{n} -t {n}=b{n}") }
     fill_bytes(4096, store_bytes().size - 4096, 0)
@@ -466,7 +479,7 @@ test "a store whose slots are all zeroed isn't taken for a new one" with scenari
 
 test "zeroing the pages that the latest commits wrote is damage, and the rest can be salvaged"
     with scenarios {
-  scenarios.run(main, autostart: false, () => {
+  with_machine(() => {
     succeed("create db --pages 8 --page-size 400")
     succeed("put db -t 7=other")
     for n in 1..=7 { succeed("put db -t 0=a{n} -t 1=b{n}") }
@@ -477,7 +490,7 @@ test "zeroing the pages that the latest commits wrote is damage, and the rest ca
 }
 
 fn with_two_slots(puts: Size, scene: fn()) {
-  scenarios.run(main, autostart: false, () => {
+  with_machine(() => {
     succeed("create db --pages 2 --slots 2 --page-size 400")
     succeed("put db -t 1=other")
     for n in 1..=puts { succeed("put db -t 0=a{n}") }
@@ -551,16 +564,10 @@ test "after any commits, crashes and wipes, every command takes zeroed slots for
 ) with scenarios {
   set_time_limit(120s)
   slot_count = if has_spare { 3 } else { 2 }
-  scenarios.run(main, autostart: false, () => {
+  with_machine(() => {
     expect answers_during(incidents, slot_count, 0) == answers_during(incidents, slot_count, 'x')
   })
 }
-
-const every_copied_page: List<Text> = ["get new 0", "get new 1", "get new 2"]
-
-fn copied_pages() -> List<Text> { every_copied_page.map(get => run_command(get).stdout) }
-
-fn has_no_copy() -> Bool { (scenarios.read_file_bytes("new") else []).is_empty() }
 
 test "a copy has each page's committed version, and no earlier or unfinished one" with scenarios {
   with_store(() => {
@@ -587,7 +594,7 @@ test "a copy has each page's committed version, and no earlier or unfinished one
 }
 
 test "a copy of a store with no commits is just what create makes" with scenarios {
-  scenarios.run(main, autostart: false, () => {
+  with_machine(() => {
     succeed("create db --pages 3")
     succeed("copy db new")
     expect scenarios.read_file_bytes("new") == store_bytes()
@@ -616,7 +623,7 @@ test "a changed byte in a copy is reported, unless every page still reads right"
   at = 4096 + 1024 * each(0..6) + each(0, 50, 57, 1023)
   with_store(() => {
     succeed("copy db new")
-    scenarios.write_file("db", scenarios.read_file_bytes("new") else panic("it was just made"))
+    scenarios.write_file("db", bytes_of("new"))
     flip_byte(at)
     answers = every_page.map(get => run_command(get))
     if at / 1024 is 5 | 7 or answers[0] == damaged {
@@ -666,7 +673,7 @@ test "copy doesn't wait for a store that it would refuse to replace" with scenar
 }
 
 test "a copy can shrink, but names the lowest written page that it has no room for" with scenarios {
-  scenarios.run(main, autostart: false, () => {
+  with_machine(() => {
     succeed("create db --pages 6")
     succeed("put db -t 0=an-earlier-and-longer-one")
     succeed("put db -t 0=ab -t 1=abcd -t 2=abcde -t 4=")
@@ -717,10 +724,10 @@ fn ticket_store() -> List<u8> {
 }
 
 test "an older store grows into one of the current format" with scenarios {
-  scenarios.run(main, autostart: false, () => {
+  with_machine(() => {
     scenarios.write_file("db", ticket_store())
     succeed("copy db big --pages 7 --page-size 500 --slots 3")
-    expect (scenarios.read_file_bytes("big") else []).starts_with("RINGSTO2")
+    expect bytes_of("big").starts_with("RINGSTO2")
 
     reads = "get 0\nget 1\nget 2\nget 3\nget 4\nget 6\n"
     writes = "put 6 {"x".repeat(58)}\nput 3 di:0\ncommit\nget 2\nget 3\n"
@@ -734,7 +741,7 @@ test "an older store grows into one of the current format" with scenarios {
 }
 
 test "a rescue keeps what's known to have committed, and lists the rest" with scenarios {
-  scenarios.run(main, autostart: false, () => {
+  with_machine(() => {
     scenarios.write_file("db", ticket_store())
     fill_bytes(5176, 1, 'c')
     before = store_bytes()
@@ -760,7 +767,7 @@ test "on a sound store a rescue is just a copy, even after a crash" with scenari
 // Replaces the store with a copy of itself, and spoils the version of page 0 there.
 fn spoil_backup() {
   succeed("copy db backup")
-  scenarios.write_file("db", scenarios.read_file_bytes("backup") else panic("it was just made"))
+  scenarios.write_file("db", bytes_of("backup"))
   flip_byte(5176)
 }
 
@@ -782,8 +789,7 @@ test "a store of the wrong size is rescued, and each page that's cut off is list
     var bytes = store_bytes()
     bytes.grow_to(size, 0)
     scenarios.write_file("db", bytes[..size])
-    expect run_command("copy db new")
-      == failed(3, "the store is damaged: its size isn't what its header says")
+    expect run_command("copy db new") == wrong_size
 
     (list, pages): (List<(Int, Int)>, List<Text>) = match (size - 4096) / 1024 {
       0..=2 => ([(0, 0), (1, 0), (2, 0)], ["", "", ""])
@@ -802,8 +808,7 @@ test "a rescue that's refused lists nothing, and one that leaves a page out stil
   with_store(() => {
     spoil_backup()
     flip_byte(9216)
-    expect run_command("copy note new --rescue")
-      == failed(3, "the file isn't a store, or its header is damaged")
+    expect run_command("copy note new --rescue") == no_header
     expect run_command("copy db db --rescue") == failed(1, "\"db\": it already exists")
     expect run_command("copy db gone/new --rescue")
       == failed(1, "\"gone/new\": no such file or folder")
@@ -845,7 +850,7 @@ test "of two rescues into the same store, one is refused and lists nothing" with
 
 test "forget erases a page's earlier versions, and its later ones are kept as usual"
     with scenarios {
-  scenarios.run(main, autostart: false, () => {
+  with_machine(() => {
     succeed("create db --pages 3 --page-size 8")
     puts = ["0 hunter2", "0 oops", "0 ok", "1 a", "1 b"].map(put => "put {put}\ncommit\n")
     expect run_command("run db", input: puts.join("")) == printed("committed\n".repeat(5))
@@ -885,7 +890,7 @@ test "forget refuses a missing or damaged store as put does, and changes nothing
 }
 
 test "forget works on an older store, which keeps its format" with scenarios {
-  scenarios.run(main, autostart: false, () => {
+  with_machine(() => {
     scenarios.write_file("db", ticket_store())
     for page in [0, 2, 4] { succeed("forget db {page}") }
     expect store_bytes()[..4096] == ticket_store()[..4096]
@@ -960,7 +965,7 @@ test "the copy of a private store is private" with scenarios {
 fn unwritten(pages: [Int]) -> Text { pages.map(page => "page {page}: kept version 0\n").join("") }
 
 test "a rescue lists the pages that a block dropped from the middle has emptied" with scenarios {
-  scenarios.run(main, autostart: false, () => {
+  with_machine(() => {
     succeed("create db --pages 4")
     for write in ["0=a", "1=b", "2=c"] { succeed("put db -t {write}") }
     bytes = store_bytes()
@@ -1005,7 +1010,7 @@ test "in a file of the wrong size, each page with a slot after the last intact v
   bo = lone(6144, 0x3208_545c_365e_472d, 1, 2, "bo:203")
   cy = lone(6144, 0x2861_5933_6135_0412, 2, 3, "cy:233")
   di = lone(7680, 0x0f45_3035_1166_210b, 3, 2, "di:8")
-  scenarios.run(main, autostart: false, () => {
+  with_machine(() => {
     // One slot has been dropped, so `cy` is out of its place.
     expect rescue_file(first_format_file(8704, [five_pages, ann, cy]))
       == printed(unwritten([1, 2, 3, 4]))
@@ -1028,7 +1033,7 @@ test "in a file of the wrong size, each page with a slot after the last intact v
 }
 
 test "a rescue lists every page if a version is missing, and no slot shows whose" with scenarios {
-  scenarios.run(main, autostart: false, () => {
+  with_machine(() => {
     succeed("create db --pages 3 --page-size 400")
     succeed("put db -t 0=old")
     before = store_bytes()
@@ -1109,7 +1114,7 @@ test "readers and writers that wait go in the order that they came, whichever ar
     Waiter { arrival: Arrival.all[rng.below(6)], is_killed: rng.below(5) == 0 }
   })
 
-  scenarios.run(main, autostart: false, () => {
+  with_machine(() => {
     expect answers_of(waiters, must_wait: true) == answers_of(waiters, must_wait: false)
   })
 }
@@ -1159,7 +1164,7 @@ fn older_store_with_a_torn_write() -> List<u8> {
 }
 
 test "an older store with a torn write is sound, and every command treats it so" with scenarios {
-  scenarios.run(main, autostart: false, files: [("note", "from\na file")], () => {
+  with_machine(() => {
     scenarios.write_file("db", older_store_with_a_torn_write())
     expect run_command("inspect db") == printed("""
       pages: 3, page size: 43, slots: 2
@@ -1183,7 +1188,7 @@ test "an older store with a torn write is sound, and every command treats it so"
 }
 
 test "once a store is cut short, even its unfinished version can be salvaged" with scenarios {
-  scenarios.run(main, autostart: false, () => {
+  with_machine(() => {
     scenarios.write_file("cut", older_store_with_a_torn_write()[..5700])
     stdout = """
       pages: 3, page size: 43, slots: 2
@@ -1191,7 +1196,6 @@ test "once a store is cut short, even its unfinished version can be salvaged" wi
       page 1 slot 0 at byte 5120: version 2 -> page 2 version 1, unfinished
 
       """
-    wrong_size = failed(3, "the store is damaged: its size isn't what its header says")
     expect run_command("inspect cut") == CommandResult { ..wrong_size, stdout }
     expect run_command("salvage cut 1 2") == printed("cy:10")
   })
