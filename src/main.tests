@@ -2,19 +2,23 @@
 import file_details
 import io
 import random
+import unix { SignalKind }
 import server/scenarios {
   CommandResult, check_all_or_nothing, check_concurrent, run_command, start_command,
 }
-import unix { SignalKind }
+import ./commands/older_stores {
+  Sector, five_pages, header, lone, older_file, store_with_a_lost_write, store_with_a_torn_write,
+  three_pages,
+}
 
 // Runs a test's commands on a machine that has only a short text file, "note".
-fn with_machine(scene: fn()) {
+pub fn with_machine(scene: fn()) {
   scenarios.run(main, autostart: false, files: [("note", "from\na file")], scene)
 }
 
 // That machine also has "db", a store of three pages, two of which are written. Its slots have
 // 1,024 bytes each, and start at byte 4,096.
-fn with_store(scene: fn()) {
+pub fn with_store(scene: fn()) {
   with_machine(() => {
     succeed("create db --pages 3 --page-size 600 --slots 2")
     succeed("put db -t 0=ann -t 1=bo")
@@ -22,40 +26,40 @@ fn with_store(scene: fn()) {
   })
 }
 
-fn printed(stdout: Str) -> CommandResult { CommandResult { stdout } }
+pub fn printed(stdout: Str) -> CommandResult { CommandResult { stdout } }
 
-fn failed(exit_code: Int, message: Str) -> CommandResult {
+pub fn failed(exit_code: Int, message: Str) -> CommandResult {
   CommandResult { exit_code, stderr: "ringstore: {message}\n" }
 }
 
-const damaged = failed(3, "the store is damaged: a committed version is missing")
-const wrong_size = failed(3, "the store is damaged: its size isn't what its header says")
-const no_header = failed(3, "the file isn't a store, or its header is damaged")
+pub const damaged = failed(3, "the store is damaged: a committed version is missing")
+pub const wrong_size = failed(3, "the store is damaged: its size isn't what its header says")
+pub const no_header = failed(3, "the file isn't a store, or its header is damaged")
 
-fn succeed(command: Str) { expect run_command(command) == printed("") }
+pub fn succeed(command: Str) { expect run_command(command) == printed("") }
 
-const every_page: List<Text> = ["get db 0", "get db 1", "get db 2"]
-const every_copied_page: List<Text> = ["get new 0", "get new 1", "get new 2"]
+pub const every_page: List<Text> = ["get db 0", "get db 1", "get db 2"]
+pub const every_copied_page: List<Text> = ["get new 0", "get new 1", "get new 2"]
 
-fn stored_pages() -> List<Text> { every_page.map(get => run_command(get).stdout) }
+pub fn stored_pages() -> List<Text> { every_page.map(get => run_command(get).stdout) }
 
-fn copied_pages() -> List<Text> { every_copied_page.map(get => run_command(get).stdout) }
+pub fn copied_pages() -> List<Text> { every_copied_page.map(get => run_command(get).stdout) }
 
-fn has_no_copy() -> Bool { (scenarios.read_file_bytes("new") else []).is_empty() }
+pub fn has_no_copy() -> Bool { (scenarios.read_file_bytes("new") else []).is_empty() }
 
-fn bytes_of(name: Str) -> List<u8> {
+pub fn bytes_of(name: Str) -> List<u8> {
   scenarios.read_file_bytes(name) else panic("the test has made that file")
 }
 
-fn store_bytes() -> List<u8> { bytes_of("db") }
+pub fn store_bytes() -> List<u8> { bytes_of("db") }
 
-fn flip_byte(at: Size) {
+pub fn flip_byte(at: Size) {
   var bytes = store_bytes()
   bytes[at] ^= 1
   scenarios.write_file("db", bytes)
 }
 
-fn fill_bytes(at: Size, size: Size, byte: u8) {
+pub fn fill_bytes(at: Size, size: Size, byte: u8) {
   var bytes = store_bytes()
   bytes[at..at + size].fill(byte)
   scenarios.write_file("db", bytes)
@@ -432,42 +436,6 @@ test "whatever size a store has become, just its whole versions are listed and s
   })
 }
 
-// The first format's bytes after `create db --pages 3 --page-size 43 --slots 2` and
-// `put db -t 0=ann:333 -t 1=bo:134`.
-fn first_format_store() -> List<u8> {
-  var bytes = List.filled(7168, u8(0))
-  for (at, numbers, text) in [
-    (8, [u64(0x2547_7f4b_1057_331e), 3, 43, 2, 0, 0, 0], ""),
-    (4608, [0x1e57_1b7e_5e14_4605, 0, 1, 1, 1, 2, 7], "ann:333"),
-    (5632, [0x3328_6527_0871_2841, 1, 1, 0, 1, 2, 6], "bo:134"),
-  ] {
-    for i, number in numbers { bytes.store_le64(at + 8 * i, number) }
-    bytes[at + 56..at + 56 + text.size].copy_from(text)
-  }
-
-  bytes[..8].copy_from("RINGSTO1")
-  bytes
-}
-
-test "a store in the first format opens and takes commits" with scenarios {
-  with_machine(() => {
-    scenarios.write_file("db", first_format_store())
-    expect run_command("run db", input: "get 0\nget 2\nput 2 cy:5\nput 0 ann:1\ncommit\n")
-      == printed("ann:333\n\ncommitted\n")
-    expect run_command("run db", input: "get 0\nget 1\nget 2\n") == printed("ann:1\nbo:134\ncy:5\n")
-  })
-}
-
-test "a store in the first format is wiped with zeros, and keeps its header" with scenarios {
-  with_machine(() => {
-    scenarios.write_file("db", first_format_store())
-    flip_byte(6656)
-    expect run_command("inspect db").stdout.contains("page 2 slot 1 at byte 6656: torn")
-    succeed("run db")
-    expect store_bytes() == first_format_store()
-  })
-}
-
 test "a store whose slots are all zeroed isn't taken for a new one" with scenarios {
   with_machine(() => {
     succeed("create db --pages 8")
@@ -702,30 +670,9 @@ test "a copy can shrink, but names the lowest written page that it has no room f
   })
 }
 
-// A store in the first format, whose last transaction lacks its write to page 3.
-fn ticket_store() -> List<u8> {
-  var bytes = List.filled(9216, u8(0))
-  for (at, numbers, text) in [
-    (8, [u64(0x4559_7611_2400_3157), 5, 57, 2, 0, 0, 0], ""),
-    (4096, [0x3674_4908_2810_6711, 0, 2, 1, 2, 5, 6], "ann:82"),
-    (4608, [0x1e57_1b7e_5e14_4605, 0, 1, 1, 1, 2, 7], "ann:333"),
-    (5120, [0x4539_3135_3173_2b18, 1, 2, 0, 2, 5, 6], "bo:145"),
-    (5632, [0x3328_6527_0871_2841, 1, 1, 0, 1, 2, 6], "bo:134"),
-    (6144, [0x5045_6b75_4b5e_0422, 2, 2, 3, 2, 8, 5], "cy:58"),
-    (6656, [0x2861_5933_6135_0412, 2, 1, 2, 1, 3, 6], "cy:233"),
-    (7680, [0x395c_1033_5229_170a, 3, 1, 3, 1, 6, 6], "di:701"),
-  ] {
-    for i, number in numbers { bytes.store_le64(at + 8 * i, number) }
-    bytes[at + 56..at + 56 + text.size].copy_from(text)
-  }
-
-  bytes[..8].copy_from("RINGSTO1")
-  bytes
-}
-
 test "an older store grows into one of the current format" with scenarios {
   with_machine(() => {
-    scenarios.write_file("db", ticket_store())
+    scenarios.write_file("db", store_with_a_lost_write())
     succeed("copy db big --pages 7 --page-size 500 --slots 3")
     expect bytes_of("big").starts_with("RINGSTO2")
 
@@ -742,7 +689,7 @@ test "an older store grows into one of the current format" with scenarios {
 
 test "a rescue keeps what's known to have committed, and lists the rest" with scenarios {
   with_machine(() => {
-    scenarios.write_file("db", ticket_store())
+    scenarios.write_file("db", store_with_a_lost_write())
     fill_bytes(5176, 1, 'c')
     before = store_bytes()
     expect run_command("copy db new") == damaged
@@ -891,9 +838,9 @@ test "forget refuses a missing or damaged store as put does, and changes nothing
 
 test "forget works on an older store, which keeps its format" with scenarios {
   with_machine(() => {
-    scenarios.write_file("db", ticket_store())
+    scenarios.write_file("db", store_with_a_lost_write())
     for page in [0, 2, 4] { succeed("forget db {page}") }
-    expect store_bytes()[..4096] == ticket_store()[..4096]
+    expect store_bytes()[..4096] == store_with_a_lost_write()[..4096]
     expect not store_bytes().contains("ann:333") and not store_bytes().contains("cy:58")
     expect run_command("inspect db") == printed("""
       pages: 5, page size: 57, slots: 2
@@ -974,29 +921,6 @@ test "a rescue lists the pages that a block dropped from the middle has emptied"
   })
 }
 
-data Sector { at: Size, numbers: [u64; 7], text: Text = "" }
-
-// A file of the first format, which has zeros everywhere else.
-fn first_format_file(size: Size, sectors: [Sector]) -> List<u8> {
-  var bytes = List.filled(size, u8(0))
-  for sector in sectors {
-    for i, number in sector.numbers { bytes.store_le64(sector.at + 8 * i, number) }
-    bytes[sector.at + 56..sector.at + 56 + sector.text.size].copy_from(sector.text)
-  }
-
-  bytes[..8].copy_from("RINGSTO1")
-  bytes
-}
-
-fn header(checksum: u64, pages: u64, page_size: u64, slots: u64) -> Sector {
-  Sector { at: 8, numbers: [checksum, pages, page_size, slots, 0, 0, 0] }
-}
-
-// The first version of a page, from a transaction of one write.
-fn lone(at: Size, checksum: u64, page: u64, total: u64, text: Str) -> Sector {
-  Sector { at, numbers: [checksum, page, 1, page, 1, total, u64(text.size)], text }
-}
-
 fn rescue_file(bytes: [u8]) -> CommandResult {
   scenarios.write_file("db", bytes)
   scenarios.remove_file("new")
@@ -1005,29 +929,26 @@ fn rescue_file(bytes: [u8]) -> CommandResult {
 
 test "in a file of the wrong size, each page with a slot after the last intact version is listed"
     with scenarios {
-  five_pages = header(0x4559_7611_2400_3157, 5, 57, 2)
   ann = lone(4608, 0x4865_4b23_1949_2e35, 0, 1, "ann:96")
   bo = lone(6144, 0x3208_545c_365e_472d, 1, 2, "bo:203")
   cy = lone(6144, 0x2861_5933_6135_0412, 2, 3, "cy:233")
   di = lone(7680, 0x0f45_3035_1166_210b, 3, 2, "di:8")
   with_machine(() => {
     // One slot has been dropped, so `cy` is out of its place.
-    expect rescue_file(first_format_file(8704, [five_pages, ann, cy]))
-      == printed(unwritten([1, 2, 3, 4]))
+    expect rescue_file(older_file(8704, [five_pages, ann, cy])) == printed(unwritten([1, 2, 3, 4]))
     expect run_command("run new", input: "get 0\nget 1\nget 2\nget 3\nget 4\n")
       == printed("ann:96\n\n\n\n\n")
 
     // Three have been added, and `bo` isn't in its page's last slot.
     six_pages = header(0x3942_665a_2471_0e5e, 6, 108, 3)
-    expect rescue_file(first_format_file(14_848, [six_pages, ann, bo, Sector { ..cy, at: 9216 }]))
+    expect rescue_file(older_file(14_848, [six_pages, ann, bo, Sector { ..cy, at: 9216 }]))
       == printed("page 1: kept version 1\n{unwritten([2, 3, 4, 5])}")
 
-    expect rescue_file(first_format_file(6656, [header(0x2547_7f4b_1057_331e, 3, 43, 2)]))
-      == printed(unwritten([0, 1, 2]))
-    expect rescue_file(first_format_file(8704, [five_pages, ann, di])) == printed(unwritten([4]))
+    expect rescue_file(older_file(6656, [three_pages])) == printed(unwritten([0, 1, 2]))
+    expect rescue_file(older_file(8704, [five_pages, ann, di])) == printed(unwritten([4]))
 
     two_pages = header(0x122c_3c38_315a_5a6e, 2, 39, 2)
-    whole = first_format_file(6144, [two_pages, ann, Sector { ..bo, at: 5632 }])
+    whole = older_file(6144, [two_pages, ann, Sector { ..bo, at: 5632 }])
     expect rescue_file(concat([whole, "junk"])) == printed("")
   })
 }
@@ -1046,7 +967,7 @@ test "a rescue lists every page if a version is missing, and no slot shows whose
     expect run_command("copy db new --rescue") == list
     expect copied_pages() == ["old", "x", ""]
 
-    older = first_format_file(10_240, [
+    older = older_file(10_240, [
       header(0x6240_1964_3f2e_680e, 3, 88, 4),
       lone(4608, 0x6c34_0e60_3761_4959, 0, 1, "old:360"),
       lone(6656, 0x2f05_407b_1b44_422f, 1, 3, "x:145"),
@@ -1150,46 +1071,9 @@ test "whenever a signal comes, it ends the command, and leaves a whole store or 
   })
 }
 
-// After one commit, a crash cut short a transaction on pages 1 and 2.
-fn older_store_with_a_torn_write() -> List<u8> {
-  var bytes = first_format_file(7168, [
-    header(0x2547_7f4b_1057_331e, 3, 43, 2),
-    Sector { at: 4608, numbers: [0x1e57_1b7e_5e14_4605, 0, 1, 1, 1, 2, 7], text: "ann:333" },
-    Sector { at: 5120, numbers: [0x3056_394b_0718_3e22, 1, 2, 2, 1, 4, 5], text: "cy:10" },
-    Sector { at: 5632, numbers: [0x3328_6527_0871_2841, 1, 1, 0, 1, 2, 6], text: "bo:134" },
-  ])
-
-  bytes[6656..6660].copy_from("junk")
-  bytes
-}
-
-test "an older store with a torn write is sound, and every command treats it so" with scenarios {
-  with_machine(() => {
-    scenarios.write_file("db", older_store_with_a_torn_write())
-    expect run_command("inspect db") == printed("""
-      pages: 3, page size: 43, slots: 2
-      page 0 slot 1 at byte 4608: version 1 -> page 1 version 1, committed, ring superseded
-      page 1 slot 0 at byte 5120: version 2 -> page 2 version 1, unfinished
-      page 1 slot 1 at byte 5632: version 1 -> page 0 version 1, committed
-      page 2 slot 1 at byte 6656: torn
-
-      """)
-    expect run_command("salvage db 1 2")
-      == failed(1, "the store isn't damaged, so read it with get")
-    expect run_command("put db -t 1=x -f 1=note") == failed(2, "page 1 is given twice")
-    succeed("put db -t 2=a=b -f 0=note")
-
-    not_committed = failed(1, "line 5: the input ended before the last writes were committed")
-    expect run_command("run db", input: "get 0\nget 1\nget 2\nput 1 5%25%0A\nget 1\n")
-      == CommandResult { ..not_committed, stdout: "from%0Aa file\nbo:134\na=b\n5%25%0A\n" }
-    expect run_command("copy db small --page-size 10")
-      == failed(1, "page 0 has 11 bytes, which wouldn't fit")
-  })
-}
-
 test "once a store is cut short, even its unfinished version can be salvaged" with scenarios {
   with_machine(() => {
-    scenarios.write_file("cut", older_store_with_a_torn_write()[..5700])
+    scenarios.write_file("cut", store_with_a_torn_write()[..5700])
     stdout = """
       pages: 3, page size: 43, slots: 2
       page 0 slot 1 at byte 4608: version 1 -> page 1 version 1, committed, ring superseded
