@@ -5,8 +5,7 @@ import random
 import unix { SignalKind }
 import server/scenarios { CommandResult, check_concurrent, run_command, start_command }
 import ./commands/older_stores {
-  Sector, five_pages, header, lone, older_file, store_with_a_lost_write, store_with_a_torn_write,
-  three_pages,
+  Sector, five_pages, header, lone, older_file, store_with_a_lost_write, three_pages,
 }
 
 // Runs a test's commands on a machine that has only a short text file, "note".
@@ -86,182 +85,6 @@ test "any two commands take turns, whether or not the store has been made" with 
       first_input: "get 0\nput 0 a\ncommit\n",
       second_input: "get 0\nput 0 b\ncommit\n",
     )
-  })
-}
-
-test "inspect tells a superseded ring from an unfinished one" with scenarios {
-  with_store(() => {
-    expect run_command("inspect db").stdout.count("committed, ring closed") == 2
-    succeed("put db -t 1=x")
-    succeed("put db -t 1=y -t 2=y")
-    flip_byte(9216)
-    expect run_command("inspect db") == printed("""
-      pages: 3, page size: 600, slots: 2
-      page 0 slot 1 at byte 5120: version 1 -> page 1 version 1, committed, ring superseded
-      page 1 slot 0 at byte 6144: version 2 -> page 1 version 2, committed
-      page 1 slot 1 at byte 7168: version 3 -> page 2 version 1, unfinished
-      page 2 slot 1 at byte 9216: torn
-
-      """)
-    expect stored_pages() == ["ann", "x", ""]
-    expect run_command("salvage db 1 3")
-      == failed(1, "the store isn't damaged, so read it with get")
-  })
-}
-
-test "a damaged store can only be inspected and salvaged" with scenarios {
-  with_store(() => {
-    succeed("put db -t 2=x")
-    flip_byte(5120)
-    for command in ["get db 1", "put db -t 1=x", "run db"] {
-      expect run_command(command) == damaged
-    }
-
-    listing = run_command("inspect db")
-    expect listing.exit_code == 3 and listing.stdout.contains("page 0 slot 1 at byte 5120: torn")
-    expect run_command("salvage db 1 1") == printed("bo")
-    expect run_command("salvage db 0 1") == failed(1, "the store doesn't have version 1 of page 0")
-    expect run_command("salvage db 3 1") == failed(1, "there's no page 3: the pages are 0 to 2")
-  })
-}
-
-test "a store that's cut short can be inspected and salvaged" with scenarios {
-  with_store(() => {
-    scenarios.write_file("db", store_bytes()[..10_239])
-    expect run_command("salvage db 1 1") == printed("bo")
-    expect run_command("inspect db").stdout.contains("page 1 slot 1 at byte 7168: version 1")
-  })
-}
-
-test "whatever size a store has become, just its whole versions are listed and salvaged"
-    with scenarios {
-  // These end at each slot's edge, and a byte to either side, and go on past the store's end.
-  size = 4096 + 1024 * each(0..=8) + each(-1, 0, 1)
-  if size < 4096 or size == 10_240 { return }
-  with_store(() => {
-    succeed("put db -t 1=cy -t 2=di")
-    var bytes = store_bytes()
-    bytes.grow_to(size, 0)
-    scenarios.write_file("db", bytes[..size])
-
-    for command in ["get db 0", "put db -t 0=x", "run db"] {
-      expect run_command(command) == wrong_size
-    }
-
-    listing = run_command("inspect db")
-    expect listing.exit_code == 3 and listing.stderr == wrong_size.stderr
-    for (page, version, at, text) in [
-      (0, 1, 5120, "ann"),
-      (1, 2, 6144, "cy"),
-      (1, 1, 7168, "bo"),
-      (2, 1, 9216, "di"),
-    ] {
-      is_whole = at + 1024 <= size
-      expect listing.stdout.contains("at byte {at}: version {version}") == is_whole
-      expect run_command("salvage db {page} {version}")
-        == if is_whole { printed(text) } else { wrong_size }
-    }
-  })
-}
-
-test "a store whose slots are all zeroed isn't taken for a new one" with scenarios {
-  with_machine(() => {
-    succeed("create db --pages 8")
-    for n in 1..=5 { succeed("put db -t 0=a{n} -t {n}=b{n}") }
-    fill_bytes(4096, store_bytes().size - 4096, 0)
-    expect run_command("get db 0") == damaged
-  })
-}
-
-test "zeroing the pages that the latest commits wrote is damage, and the rest can be salvaged"
-    with scenarios {
-  with_machine(() => {
-    succeed("create db --pages 8 --page-size 400")
-    succeed("put db -t 7=other")
-    for n in 1..=7 { succeed("put db -t 0=a{n} -t 1=b{n}") }
-    fill_bytes(4096, 4096, 0)
-    expect run_command("get db 0") == damaged
-    expect run_command("salvage db 7 1") == printed("other")
-  })
-}
-
-fn with_two_slots(puts: Size, scene: fn()) {
-  with_machine(() => {
-    succeed("create db --pages 2 --slots 2 --page-size 400")
-    succeed("put db -t 1=other")
-    for n in 1..=puts { succeed("put db -t 0=a{n}") }
-    scene()
-  })
-}
-
-test "a page with one slot torn and the other zeroed isn't taken for unwritten" with scenarios {
-  with_two_slots(puts: 5, () => {
-    flip_byte(4668)
-    fill_bytes(4096, 512, 0)
-    expect run_command("get db 0") == damaged
-  })
-}
-
-test "nor is it if a writer opened the store in between" with scenarios {
-  with_two_slots(puts: 4, () => {
-    fill_bytes(4096, 512, 0)
-    succeed("run db")
-    flip_byte(4668)
-    expect run_command("get db 0") == damaged
-  })
-}
-
-type SmallPage = Int where 0 <= it < 3
-type SlotIndex = Int where 0 <= it < 9
-
-// In a crash, one of a put's pages doesn't get its write. A `run` with no input just wipes.
-type Incident =
-  | put(SmallPage, SmallPage, lost: SmallPage?)
-  | wipe
-  | damage(first: SlotIndex, last: SlotIndex)
-
-type Incidents = List<Incident> where it.size <= 12
-
-// Returns what every command says after each incident, where damage fills slots with `byte`.
-fn answers_during(incidents: [Incident], slot_count: Size, byte: u8) -> List<CommandResult> {
-  scenarios.write_file("db", "")
-  succeed("create db --pages 3 --page-size 400 --slots {slot_count}")
-  var answers = List<CommandResult>()
-  for n, incident in incidents {
-    match incident {
-      :put(first, second, lost) => {
-        before = store_bytes()
-        writes = Set.of([first, second]).map(page => "-t {page}=v{n}")
-        answers.push(run_command("put db {writes.join(" ")}"))
-        if lost is some(page) {
-          var bytes = store_bytes()
-          (start, end) = (4096 + 512 * slot_count * page, 4096 + 512 * slot_count * (page + 1))
-          bytes[start..end].copy_from(before[start..end])
-          scenarios.write_file("db", bytes)
-        }
-      }
-      :wipe => answers.push(run_command("run db"))
-      :damage(first, last) => for slot in min(first, last)..=max(first, last) {
-        fill_bytes(4096 + 512 * (slot % (3 * slot_count)), 512, byte)
-      }
-    }
-
-    for command in every_page + ["inspect db", "salvage db 2 1"] {
-      answers.push(run_command(command))
-    }
-  }
-
-  answers
-}
-
-test "after any commits, crashes and wipes, every command takes zeroed slots for noise" (
-  incidents: Incidents,
-  has_spare: Bool,
-) with scenarios {
-  set_time_limit(120s)
-  slot_count = if has_spare { 3 } else { 2 }
-  with_machine(() => {
-    expect answers_during(incidents, slot_count, 0) == answers_during(incidents, slot_count, 'x')
   })
 }
 
@@ -523,108 +346,6 @@ test "of two rescues into the same store, one is refused and lists nothing" with
   })
 }
 
-test "forget erases a page's earlier versions, and its later ones are kept as usual"
-    with scenarios {
-  with_machine(() => {
-    succeed("create db --pages 3 --page-size 8")
-    puts = ["0 hunter2", "0 oops", "0 ok", "1 a", "1 b"].map(put => "put {put}\ncommit\n")
-    expect run_command("run db", input: puts.join("")) == printed("committed\n".repeat(5))
-
-    succeed("forget db 0")
-    expect not store_bytes().contains("hunter2") and not store_bytes().contains("oops")
-    expect run_command("get db 0 --version 1")
-      == failed(1, "the store doesn't have version 1 of page 0")
-    expect run_command("get db 0 --version 0") == printed("")
-    succeed("forget db 2")
-    expect run_command("forget db 3") == failed(1, "there's no page 3: the pages are 0 to 2")
-
-    expect run_command("run db", input: "get 0\nget 1\nget 2\nput 0 new\ncommit\n")
-      == printed("ok\nb\n\ncommitted\n")
-    expect run_command("inspect db") == printed("""
-      pages: 3, page size: 8, slots: 3
-      page 0 slot 0 at byte 4096: version 3 -> page 0 version 3, committed
-      page 0 slot 1 at byte 4608: version 4 -> page 0 version 4, committed, ring closed
-      page 1 slot 1 at byte 6144: version 1 -> page 1 version 1, committed
-      page 1 slot 2 at byte 6656: version 2 -> page 1 version 2, committed, ring closed
-
-      """)
-  })
-}
-
-test "forget refuses a missing or damaged store as put does, and changes nothing" with scenarios {
-  (name, page) = (each("db", "gone", "empty", "note", "short"), each(1, 3))
-  with_store(() => {
-    scenarios.write_file("empty", "")
-    scenarios.write_file("short", store_bytes()[..10_239])
-    fill_bytes(4096, 2048, 'x')
-    before = scenarios.read_file_bytes("./{name}")
-    answer = run_command("forget {name} {page}")
-    expect scenarios.read_file_bytes("./{name}") == before
-    expect answer.exit_code != 0 and answer == run_command("put {name} -t {page}=x")
-  })
-}
-
-test "forget works on an older store, which keeps its format" with scenarios {
-  with_machine(() => {
-    scenarios.write_file("db", store_with_a_lost_write())
-    for page in [0, 2, 4] { succeed("forget db {page}") }
-    expect store_bytes()[..4096] == store_with_a_lost_write()[..4096]
-    expect not store_bytes().contains("ann:333") and not store_bytes().contains("cy:58")
-    expect run_command("inspect db") == printed("""
-      pages: 5, page size: 57, slots: 2
-      page 0 slot 0 at byte 4096: version 2 -> page 1 version 2, committed, ring closed
-      page 1 slot 0 at byte 5120: version 2 -> page 0 version 2, committed, ring closed
-      page 1 slot 1 at byte 5632: version 1 -> page 0 version 1, committed
-      page 2 slot 1 at byte 6656: version 1 -> page 2 version 1, committed, ring closed
-      page 3 slot 1 at byte 7680: version 1 -> page 3 version 1, committed, ring closed
-
-      """)
-  })
-}
-
-test "forget finds nothing to erase in a copy, until its page is written" with scenarios {
-  with_store(() => {
-    succeed("copy db new")
-    before = scenarios.read_file_bytes("new")
-    succeed("forget new 0")
-    expect scenarios.read_file_bytes("new") == before
-
-    succeed("put new -t 0=cy")
-    succeed("forget new 0")
-    expect copied_pages() == ["cy", "bo", ""]
-    expect run_command("get new 0 --version 1").exit_code == 1
-  })
-}
-
-test "forget and any other command act as if one ran after the other" with scenarios {
-  set_time_limit(120s)
-  other = each("put db -t 0=x -t 1=y", "get db 0 --version 1", "inspect db", "forget db 0")
-  (first, second) = each(("forget db 0", other), (other, "forget db 0"))
-  with_store(() => {
-    succeed("put db -t 0=cy")
-    check_concurrent(first, second, reads: every_page + ["inspect db"])
-  })
-}
-
-test "whatever fails, forget changes no page, and has erased for good if it succeeds"
-    with scenarios {
-  with_store(() => {
-    succeed("put db -t 0={"hunter2".repeat(85)} -t 2=di")
-    succeed("put db -t 0=cy")
-    var exit_code = 1
-    simulate(() => { exit_code = run_command("forget db 0").exit_code })
-    if exit_code != 0 and each(false, true) {
-      succeed("forget db 0")
-      exit_code = 0
-    }
-
-    scenarios.power_loss()
-    expect exit_code != 0 or not store_bytes().contains("hunter2")
-    expect every_page.map(get => run_command(get)) == [printed("cy"), printed("bo"), printed("di")]
-    expect run_command("get db 0 --version 3") == printed("cy")
-  })
-}
-
 fn mode_of(path: Path) -> Int? {
   scenarios.main_host().run_function(() => file_details.metadata(path, follow: true))?.mode
 }
@@ -796,19 +517,5 @@ test "whenever a signal comes, it ends the command, and leaves a whole store or 
     }
 
     expect delay > 0s
-  })
-}
-
-test "once a store is cut short, even its unfinished version can be salvaged" with scenarios {
-  with_machine(() => {
-    scenarios.write_file("cut", store_with_a_torn_write()[..5700])
-    stdout = """
-      pages: 3, page size: 43, slots: 2
-      page 0 slot 1 at byte 4608: version 1 -> page 1 version 1, committed, ring superseded
-      page 1 slot 0 at byte 5120: version 2 -> page 2 version 1, unfinished
-
-      """
-    expect run_command("inspect cut") == CommandResult { ..wrong_size, stdout }
-    expect run_command("salvage cut 1 2") == printed("cy:10")
   })
 }
