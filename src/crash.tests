@@ -8,7 +8,7 @@ import ./copying
 import ./layout { Format, Layout, PageSize }
 import ./recovery { Damaged }
 import ./slot_file
-import ./store { InDoubt, Reader, Transaction }
+import ./store { InDoubt, Reader, Transaction, writing }
 
 with Fs, Disk, FileInfo, FileControl = FakeDisk.new(), Signals = FakeSignals.new()
 
@@ -175,19 +175,15 @@ test "after any failures, forget leaves no trace for a power cut to bring back" 
   }
 }
 
-fn writing(pages: [Size], byte: u8) -> Transaction {
-  Map.of(pages, page => (page, List.filled(1, byte)))
-}
-
 test "a ring that a failed flush left only in memory is saved before anything builds on it" {
   slot_file.create("db", Layout { page_count, page_size: 4000, slot_count: 2 })
   var first = store.open_to_write("db")
   Disk.failing_syncs = 1
-  expect first.commit(writing([0, 1], 'a')) fails InDoubt { .. }
+  expect first.commit(writing([0, 1], "a")) fails InDoubt { .. }
   Disk.kill_process()
 
   var second = store.open_to_write("db")
-  second.commit(writing([1], 'b'))
+  second.commit(writing([1], "b"))
   Disk.restart(0)
   reader = store.open_to_read("db")
   expect reader.read(0) == "a".bytes and reader.read(1) == "b".bytes
@@ -196,10 +192,10 @@ test "a ring that a failed flush left only in memory is saved before anything bu
 test "a power cut that garbles a commit's writes loses only that commit" {
   slot_file.create("db", Layout { page_count, page_size: 4000, slot_count: 2 })
   var writer = store.open_to_write("db")
-  for byte in "ab".bytes { writer.commit(writing([0, 1], byte)) }
+  for text in ["a", "b"] { writer.commit(writing([0, 1], text)) }
   Disk.garbles_torn_writes = true
   Disk.power_loss_after = each(0..3)
-  expect writer.commit(writing([0, 1], 'c')) fails InDoubt { .. }
+  expect writer.commit(writing([0, 1], "c")) fails InDoubt { .. }
 
   Disk.restart(each(0..20))
   reader = store.open_to_read("db")
@@ -249,7 +245,7 @@ test "forget saves a version that a failed flush left only in memory, before it 
   shape = fill_first_page(:marked)
   var first = store.open_to_write("db")
   Disk.failing_syncs = 1
-  expect first.commit(writing([0, 1], 'f')) fails InDoubt { .. }
+  expect first.commit(writing([0, 1], "f")) fails InDoubt { .. }
   Disk.kill_process()
 
   forget_first_page()

@@ -1,18 +1,29 @@
 // These tests run the commit protocol on slots in memory, where each write's fate can be chosen.
+// Those of a rescue use the same World.
 
-type Fate = lost | tears | lands
+pub type Fate = lost | tears | lands
 
 // `committed` is the model: it counts a transaction only if all of its writes landed.
 // `states` has each value that it has had.
-data World { pages: List<List<Slot>>, committed: List<Size>, states: List<List<Size>> }
+pub data World { pages: List<List<Slot>>, committed: List<Size>, states: List<List<Size>> }
 
-fn World.new(page_count: Size, slot_count: Size) -> World {
+pub fn World.new(page_count: Size, slot_count: Size) -> World {
   committed = List.filled(page_count, Size(0))
   World {
     pages: List.filled(page_count, List.filled(slot_count, Slot.blank)),
     committed,
     states: [committed],
   }
+}
+
+// A copy of a store with these versions. If they're all 0, it's a new store.
+pub fn World.copy_of(committed: List<Size>, slot_count: Size) -> World {
+  versions = Versions.of(committed) else panic("the total is small")
+  pages = List.filled_by(committed.size, page => {
+    List.filled_by(slot_count, slot => copied_slot(versions, page, slot, slot_count))
+  })
+
+  World { pages, committed, states: [committed] }
 }
 
 fn World.wipe(edit self) {
@@ -24,9 +35,11 @@ fn World.wipe(edit self) {
   }
 }
 
-fn World.attempt(edit self, writes: [(Size, Fate)]) {
+// Wipes any debris, and then tries a transaction. Returns its ring.
+pub fn World.attempt(edit self, writes: [(Size, Fate)]) -> ignorable List<Label> {
   @wipe()
-  for i, label in recover(@pages).next_ring(writes.map(write => write.0)) {
+  ring = recover(@pages).next_ring(writes.map(write => write.0))
+  for i, label in ring {
     edit slots = @pages[label.page]
     at = slot_for(label.version, slots.size)
     match writes[i].1 {
@@ -40,6 +53,8 @@ fn World.attempt(edit self, writes: [(Size, Fate)]) {
     for (page, _) in writes { @committed[page] += 1 }
     @states.push_unique(@committed)
   }
+
+  ring
 }
 
 // Every transaction on three pages, in both directions, with every fate for each write.
@@ -341,12 +356,8 @@ test "after damage that isn't reported, later commits and crashes recover to wha
 }
 
 fn World.copied(self, slot_count: Size) -> World {
-  versions = recover(@pages) catch Damaged(_) { panic("only a sound store is copied") }
-  pages = List.filled_by(@pages.size, page => {
-    List.filled_by(slot_count, slot => copied_slot(versions, page, slot, slot_count))
-  })
-
-  World { pages, committed: @committed, states: [@committed] }
+  expect @shown() == @committed
+  World.copy_of(@committed, slot_count)
 }
 
 test "a copy recovers to what was copied, and then to what finished" (

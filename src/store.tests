@@ -14,7 +14,7 @@ fn new_store() -> Writer {
   open_to_write("db")
 }
 
-fn writing(pages: [Size], text: Str) -> Transaction {
+pub fn writing(pages: [Size], text: Str) -> Transaction {
   Map.of(pages, page => (page, copy text.bytes))
 }
 
