@@ -110,7 +110,7 @@ fn Source.check_fit(self, shape: Layout) {
 }
 
 // The bytes of one slot of the copy.
-fn Source.slot_bytes(self, shape: Layout, page: Size, slot: Size) -> List<u8> {
+fn Source.encode_copied_slot(self, shape: Layout, page: Size, slot: Size) -> List<u8> {
   require shape.format is :marked
 
   // They read back as the slot that the model in guarantees.stet starts from.
@@ -133,8 +133,8 @@ fn Source.slot_bytes(self, shape: Layout, page: Size, slot: Size) -> List<u8> {
 
   match recovery.copied_slot(@versions, page, slot, shape.slot_count) {
     :intact(label) => shape.encode_slot(label, @read(page))
-    :vacated(reached) => shape.vacated_slot(reached)
-    else => shape.blank_slot()
+    :vacated(reached) => shape.encode_empty(reached, shape.slot_size())
+    else => shape.encode_empty(committed: 0, shape.slot_size())
   }
 }
 
@@ -142,7 +142,7 @@ fn Source.slot_bytes(self, shape: Layout, page: Size, slot: Size) -> List<u8> {
 fn Source.write_copy(self, shape: Layout, add: fn([u8]) fails io.Error) {
   add(shape.encode_header())
   for page in 0..shape.page_count {
-    for slot in 0..shape.slot_count { add(@slot_bytes(shape, page, slot)) }
+    for slot in 0..shape.slot_count { add(@encode_copied_slot(shape, page, slot)) }
   }
 }
 

@@ -160,7 +160,7 @@ fn shifted(bytes: [u8], edit rng: random.Rng) -> List<u8> {
   size = unit * (1 + rng.below(min(bytes.size - at, 4096) / unit))
   added: List<u8> = match rng.below(6) {
     0 => List.filled(size, u8(0))
-    1 => List.filled(size, layout.Mark.unwritten.byte)
+    1 => List.filled(size, layout.Mark.blank.byte)
     2 => copy bytes[at - size..at]
     else => return concat([bytes[..at], bytes[at + size..]])
   }

@@ -1,10 +1,10 @@
 // The proof that the commit protocol is right, for every history of commits, crashes, wipes and
 // forgets.
 //
-// It uses the engine's own copied_slot, next_ring, slot_for, is_debris, wiped_slot and recover.
+// It uses the engine's own copied_slot, next_ring, slot_for, is_debris, empty_slot and recover.
 // What it assumes of the disk and of the code that writes to it is all in `can_follow`. The claims
 // in store.stet hold that code to `is_ring`, `may_settle` and `may_forget`.
-import ./recovery { Slot, Truth, copied_slot, recover, slot_for, stands_for, wiped_slot }
+import ./recovery { Slot, Truth, copied_slot, recover, slot_for, stands_for, empty_slot }
 import ./rescue { Rescue }
 import ./rings { Label, Versions }
 import ./slot_file { Place }
@@ -388,15 +388,15 @@ spec fn can_become(was: Slot, event: Event, page: Int, at: Int) -> Bool {
 pub spec fn may_settle(was: Slot, committed: Size, total: Size, value: Slot) -> Bool {
   (was.is_debris(committed)
       and (value is :torn
-        or value == wiped_slot(committed)
-        or value == wiped_slot(min(committed, 1))))
+        or value == empty_slot(committed)
+        or value == empty_slot(min(committed, 1))))
     or (was is :intact(label) and label.total == total and value == was)
 }
 
-// What `forget` may put in a slot: a wipe's mark, anywhere but over its page's committed version.
+// What `forget` may put in a slot: a mark, anywhere but over its page's committed version.
 pub spec fn may_forget(at: Int, slot_count: Int, committed: Size, value: Slot) -> Bool {
   is_spare(at, slot_count, committed)
-    and (value == wiped_slot(committed) or value == wiped_slot(min(committed, 1)))
+    and (value == empty_slot(committed) or value == empty_slot(min(committed, 1)))
 }
 
 // It's one of a page's slots, and isn't that of its committed version.

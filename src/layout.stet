@@ -7,9 +7,9 @@
 //           contents, zeros up to the slot's size
 //
 // A checksum is the XXH64 of the rest of its header or slot. A slot's seven numbers are its label.
-// `create`, `copy`, `forget` and wipes fill a label with one of the marks below. In the marked
-// format, a vacated label ends with its page's committed version, and then that number with its
-// bits flipped.
+// An empty slot, as recovery.Slot describes it, has a mark in place of its label. In the marked
+// format, a vacated mark ends with its page's committed version, and then that number with its bits
+// flipped.
 import xxh
 import ./recovery { Slot, slot_for }
 import ./rings { Label, Link }
@@ -20,9 +20,11 @@ const reached_at = label_size - 16
 pub const sector_size = 512
 const magic_size = 8
 
+// A mark fills a label with one byte. The unmarked format has `zeros` for `blank`. A `spoiled` slot
+// isn't empty, but reads as torn, which is the first step of a wipe.
 pub table Mark | byte: u8 {
   zeros        | 0
-  unwritten    | 0xfd
+  blank        | 0xfd
   vacated      | 0xfe
   spoiled      | 0xff
 }
@@ -33,18 +35,18 @@ pub fn Mark.bytes(self) -> [u8; label_size] { [@byte; label_size] }
 // damage can leave zeros. The checksum doesn't cover the magic, so the number has to agree with it.
 pub table Format | magic: Str | number: Size | blank: Mark {
   unmarked       | "RINGSTO1" | 0            | :zeros
-  marked         | "RINGSTO2" | 1            | :unwritten
+  marked         | "RINGSTO2" | 1            | :blank
 }
 
-// The label of a slot that's wiped when its page is at this version, which may be 0.
-pub fn Format.wiped(self, committed: Size) -> [u8; label_size] {
-  match recovery.wiped_slot(committed) {
+// The mark of a slot that's emptied while its page is at this version, which may be 0.
+pub fn Format.empty_mark(self, committed: Size) -> [u8; label_size] {
+  match recovery.empty_slot(committed) {
     :vacated(reached) => @vacated(reached)
     else => @blank.bytes()
   }
 }
 
-// That label, for a page that has been written.
+// That mark, for a page that has been written.
 pub fn Format.vacated(self, reached: Size) -> [u8; label_size] {
   claim result.starts_with(Mark.vacated.bytes()[..reached_at])
 
@@ -57,12 +59,12 @@ pub fn Format.vacated(self, reached: Size) -> [u8; label_size] {
   label
 }
 
-// The version that such a label reads back as. An unmarked one says only that there had been one.
+// The version that such a mark reads back as. The unmarked format notes only that there was one.
 pub fn Format.noted(self, reached: Size) -> Size {
   if self is :marked { reached } else { min(reached, 1) }
 }
 
-// Returns none unless the bytes start with a vacated label.
+// Returns none unless the bytes start with a vacated mark.
 fn Format.decode_vacated(self, bytes: [u8]) -> Size? {
   claim if result is some(reached) { bytes.starts_with(@vacated(reached)) }
   claim if result is not none { bytes.starts_with(Mark.vacated.bytes()[..reached_at]) }
@@ -221,19 +223,16 @@ pub fn Layout.encode_slot(self, label: Label, contents: [u8]) -> List<u8> {
   )
 }
 
-// What `create` puts in every slot.
-pub fn Layout.blank_slot(self) -> List<u8> {
-  claim result.size == @slot_size()
-  claim every page: Size, slot: Size { @classify(page, slot, result) is :blank }
+// The first `size` bytes of an empty slot, whose page is at this version: a mark, and then zeros.
+pub fn Layout.encode_empty(self, committed: Size, size: Size) -> List<u8> {
+  require size >= label_size
+  claim result.size == size and is_zero_from(result, label_size)
+  claim if committed > 0 { result.starts_with(@format.vacated(committed)) }
+  claim every page: Size, slot: Size {
+    if committed == 0 { @classify(page, slot, result) is :blank }
+  }
 
-  concat([@format.blank.bytes(), List.filled(@slot_size() - label_size, u8(0))])
-}
-
-// What `copy` puts in the other slots of a page that's at this version.
-pub fn Layout.vacated_slot(self, reached: Size) -> List<u8> {
-  claim result.size == @slot_size() and result.starts_with(@format.vacated(reached))
-
-  concat([@format.vacated(reached), List.filled(@slot_size() - label_size, u8(0))])
+  concat([@format.empty_mark(committed), List.filled(size - label_size, u8(0))])
 }
 
 // One version of a page, whose contents are borrowed from its slot.
@@ -306,7 +305,7 @@ pub proof fn zeros_never_empty_a_slot(
   require after.size == before.size, every i, byte in after { byte == before[i] or byte == 0 }
 
   // Whichever bytes are zeroed, a slot that reads as empty was so before, or else had a vacated
-  // label whose numbers were damaged, and which the zeros happen to mend.
+  // mark whose numbers were damaged, and which the zeros happen to mend.
   claim if shape.classify(page, slot, after) is :blank | :vacated(_) {
     shape.classify(page, slot, before) == shape.classify(page, slot, after)
       or (shape.classify(page, slot, before) is :torn

@@ -57,7 +57,7 @@ test "a slot with its own format's mark is blank, whatever follows" {
   expect shape.classify(0, 0, concat([List.filled(56, other), "left over"])) == :torn
 }
 
-test "a wiped slot notes its page's version, and is torn if any byte of that label changes" {
+test "a vacated slot notes its page's version, and is torn if any byte of that label changes" {
   var label = Format.marked.vacated(300)
   expect label[..40] == [u8(0xfe); 40] and label[40..].load_le64s(n => n) == [300, ~u64(300)]
   expect small.classify(0, 0, label) == :vacated(300)

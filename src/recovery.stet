@@ -3,10 +3,19 @@ import ./rings { Label, Verdict, Versions }
 
 part recovery_proofs
 
-// What a slot was found to hold.
+// What a slot was found to hold. It's *empty* if it has a *mark* in place of a version, and the
+// two marks are `blank` and `vacated`. Only a page is called *unwritten*, if it's at version 0.
+//
+// `create` and `copy` make empty slots, and two things empty a slot later:
+//
+//   a wipe     A writer that opens the store marks each slot that has debris. It leaves the bytes
+//              behind the mark.
+//   an erase   `forget` marks each slot but the current version's, and puts zeros behind the mark.
+//
+// All four get their mark from `empty_slot`.
 pub type Slot =
-  | blank          // Nothing.
-  | vacated(Size)  // Nothing, but its page had committed this version when the slot was wiped.
+  | blank          // Empty, and its page was unwritten when it was marked.
+  | vacated(Size)  // Empty, and its page had committed this version when it was marked.
   | torn           // Something that fails its checksum.
   | intact(Label)
 
@@ -150,7 +159,7 @@ pub fn recover(pages: [List<Slot>]) -> Versions fails Damaged {
     }
   }
 
-  // No page goes back by more than one version from where a wipe's mark says that it had got.
+  // No page goes back by more than one version from where a vacated slot says that it had got.
   claim if succeeds {
     every page, slots in pages {
       every slot in slots {
@@ -274,9 +283,10 @@ pub fn Slot.is_debris(self, committed: Size) -> Bool {
   }
 }
 
-// What a wipe leaves in place of debris. The debris may have replaced an old version. If its slot
-// went back to blank, a page that then lost its one other version would look unwritten.
-pub fn wiped_slot(committed: Size) -> Slot {
+// What a slot becomes if it's emptied while its page is at this version. It may have held an old
+// version. If it went back to blank, a page that then lost its one other version would look
+// unwritten.
+pub fn empty_slot(committed: Size) -> Slot {
   if committed == 0 { :blank } else { :vacated(committed) }
 }
 
@@ -289,7 +299,7 @@ pub fn copied_slot(versions: Versions, page: Size, slot: Size, slot_count: Size)
   if version > 0 and slot == slot_for(version, slot_count) {
     :intact(versions.copied_label(page))
   } else {
-    wiped_slot(version)
+    empty_slot(version)
   }
 }
 

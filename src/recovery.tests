@@ -30,7 +30,7 @@ fn World.wipe(edit self) {
   versions = recover(@pages)
   for page, version in versions.by_page {
     for edit slot in @pages[page] {
-      if slot.is_debris(version) { slot = wiped_slot(version) }
+      if slot.is_debris(version) { slot = empty_slot(version) }
     }
   }
 }

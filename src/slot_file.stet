@@ -22,7 +22,7 @@ pub fn create(path: Path, shape: Layout) {
     add(shape.encode_header())
 
     // Every byte is really written, so that a commit never has to find room on the disk.
-    blank = shape.blank_slot()
+    blank = shape.encode_empty(committed: 0, shape.slot_size())
     var chunk = List<u8>()
     while chunk.size < min(chunk_size, shape.file_size()) { chunk.extend(blank) }
     for at in header_size..shape.file_size() by chunk.size {
@@ -191,8 +191,8 @@ pub spec fn erases(shape: Layout, at: Int, bytes: List<u8>, place: Place, value:
     and layout.is_zero_from(bytes, label_size)
 }
 
-// How a wiped slot reads back, if its page is at this version.
-pub spec fn wiped_value(shape: Layout, committed: Size) -> Slot {
+// How a slot reads back, if it was emptied while its page was at this version.
+pub spec fn empty_value(shape: Layout, committed: Size) -> Slot {
   if committed == 0 { :blank } else { :vacated(shape.format.noted(committed)) }
 }
 
@@ -242,28 +242,28 @@ pub fn SlotFile.spoil(self, place: Place) {
   @file.write_at(@layout.offset(place.page, place.slot), Mark.spoiled.bytes())
 }
 
-// Makes a slot read as empty. `committed` is its page's committed version.
-pub fn SlotFile.blank(self, place: Place, committed: Size) {
+// Makes a slot read as empty, which is the last step of a wipe. `committed` is its page's committed
+// version.
+pub fn SlotFile.mark_empty(self, place: Place, committed: Size) {
   claim before io.File.write_at(_, at, bytes) {
-    puts(@layout, at, bytes, place, wiped_value(@layout, committed))
+    puts(@layout, at, bytes, place, empty_value(@layout, committed))
   }
 
   claim if succeeds { is_one_write() }
 
-  @file.write_at(@layout.offset(place.page, place.slot), @layout.format.wiped(committed))
+  @file.write_at(@layout.offset(place.page, place.slot), @layout.format.empty_mark(committed))
 }
 
 // Makes a slot read as empty, and leaves only zeros in the rest of its first `size` bytes.
 pub fn SlotFile.erase(self, place: Place, committed: Size, size: Size) {
   require label_size <= size <= @layout.slot_size()
   claim before io.File.write_at(_, at, bytes) {
-    erases(@layout, at, bytes, place, wiped_value(@layout, committed)) and bytes.size == size
+    erases(@layout, at, bytes, place, empty_value(@layout, committed)) and bytes.size == size
   }
 
   claim if succeeds { is_one_write() }
 
-  bytes = concat([@layout.format.wiped(committed), List.filled(size - label_size, u8(0))])
-  @file.write_at(@layout.offset(place.page, place.slot), bytes)
+  @file.write_at(@layout.offset(place.page, place.slot), @layout.encode_empty(committed, size))
 }
 
 spec fn is_one_write() -> Bool {

@@ -131,7 +131,12 @@ fn settle(slots: SlotFile, pages: [List<Slot>], versions: Versions) {
   claim if succeeds { io.File.sync.calls.size == 1 and io.File.sync returned _ }
 
   // Every write is one that the model in guarantees.stet allows.
-  claim never uses files except [SlotFile.rewrite, SlotFile.spoil, SlotFile.blank, io.File.sync]
+  claim never uses files except [
+    SlotFile.rewrite,
+    SlotFile.spoil,
+    SlotFile.mark_empty,
+    io.File.sync,
+  ]
   claim before io.File.write_at(_, at, bytes) {
     any place: Place, value: Slot {
       puts(slots.layout, at, bytes, place, value) and is_settling(pages, versions, place, value)
@@ -158,9 +163,9 @@ fn settle(slots: SlotFile, pages: [List<Slot>], versions: Versions) {
 
   claim before SlotFile.spoil(_, place) { is_debris_at(pages, versions, place) }
 
-  // Debris looks blank only once it's gone from the disk. If it were blanked at once and the flush
+  // Debris looks empty only once it's gone from the disk. If it were marked at once and the flush
   // failed, the next run would see nothing to wipe, and a restart would bring the debris back.
-  claim before SlotFile.blank(_, place, committed) {
+  claim before SlotFile.mark_empty(_, place, committed) {
     is_debris_at(pages, versions, place)
       and committed == versions.by_page[place.page]
       and io.File.sync returned _
@@ -175,7 +180,7 @@ fn settle(slots: SlotFile, pages: [List<Slot>], versions: Versions) {
   }
 
   slots.file.sync()
-  for place in debris { slots.blank(place, versions.by_page[place.page]) }
+  for place in debris { slots.mark_empty(place, versions.by_page[place.page]) }
 }
 
 // The latest commit's flush may have failed. Its bytes would then still read back, but no later
