@@ -9,13 +9,20 @@ import io
 import system { Lock }
 import tasks
 
+// Each kind has a *line* of this many bytes, one for each number.
 const line_size = 1 << 56
+
+// This is past the end of the largest store, which is just over 2^61 bytes, so no number is a lock
+// on a store's data. Both lines end below 2^62, which is as far as `Disk.lock` reaches. Builds that
+// share a store keep their order only if they agree on it.
+const lines_start = 3 << 60
+
 const notice_after = 10s
 
 // `line` is the offset of the byte for this kind's number 0.
 pub table Role | line: Int {
-  reader       | 3 << 60
-  writer       | (3 << 60) + line_size
+  reader       | lines_start
+  writer       | lines_start + line_size
 }
 
 table Role.other(self) -> Role {
@@ -28,20 +35,31 @@ pub fn wait(file: io.File, role: Role) {
   claim if succeeds { io.File.lock(file, shared: role is :reader) returned _ }
   claim never uses files except [files.read, io.File.lock, Disk.lock]
 
-  // A lock on every byte hides the numbers. It may be another program's, or be the flock itself on
-  // a system that has only one kind, where a number would be in its way.
   shared = role is :reader
-  if is_held(file, role.other(), line_size - 1, line_size) { return file.lock(shared: shared) }
-  if not is_held(file, role.other(), 0, line_size) and try_lock(file, shared) { return }
-
-  number = next_number(file, role.other())
-  if number == line_size or not set_number(file, role, number, :shared) {
-    return file.lock(shared: shared)
+  var number: Size? = none
+  if not is_line_hidden(file, role.other()) {
+    // If none of the other kind is waiting, this overtakes nobody.
+    if not is_held(file, role.other(), 0, line_size) and try_lock(file, shared) { return }
+    number = take_number(file, role)
   }
 
-  wait_for_lower(file, role.other(), number)
+  // With no number it still takes its turn, but in no order.
+  if number is some(own) { wait_for_lower(file, role.other(), own) }
   file.lock(shared: shared)
-  _ = set_number(file, role, number, :unlock)
+  if number is some(own) { _ = set_number(file, role, own, :unlock) }
+}
+
+// Numbers never get near a line's end, so a lock there is one on every byte. It may be another
+// program's, or be the flock itself on a system that has only one kind, where a number would be in
+// its way.
+fn is_line_hidden(file: io.File, role: Role) -> Bool {
+  is_held(file, role, line_size - 1, line_size)
+}
+
+// Takes a number above those of the other kind, or returns none if it can't.
+fn take_number(file: io.File, role: Role) -> Size? {
+  number = try next_number(file, role.other())
+  if set_number(file, role, number, :shared) { number } else { none }
 }
 
 fn try_lock(file: io.File, shared: Bool) -> Bool {
@@ -49,15 +67,16 @@ fn try_lock(file: io.File, shared: Bool) -> Bool {
   true
 }
 
-// Returns a number above all that this kind holds.
-fn next_number(file: io.File, role: Role) -> Size {
+// Returns a number above all that this kind holds. There's none if the line's last byte is held,
+// which means that someone has locked every byte since `wait` looked.
+fn next_number(file: io.File, role: Role) -> Size? {
   var low: Size = 0, high: Size = line_size
   while low < high {
     middle = (low + high) / 2
     if is_held(file, role, middle, line_size) { low = middle + 1 } else { high = middle }
   }
 
-  high
+  if high < line_size { high } else { none }
 }
 
 fn wait_for_lower(file: io.File, role: Role, number: Size) {
