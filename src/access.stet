@@ -142,7 +142,8 @@ pub fn give(file: io.File, source: Access, replaced: Access?) {
 
   try_to_set(file, group: source.group)
 
-  // Any other owner of the empty file could let themselves in.
+  // If the store's owner made the empty file, and can read and write both, the copy stays theirs.
+  // Only root can do that for them. Nobody else is given it, since an owner can let themselves in.
   if replaced is some(empty)
       and empty.owner == source.owner
       and (empty.for_owner & source.for_owner & read_and_write) == read_and_write {

@@ -2,6 +2,7 @@
 import cli
 import io
 import system
+import unix { SignalKind }
 import ./access { Exposed }
 import ./copying { Misfit }
 import ./inspect { NotDamaged }
@@ -122,6 +123,13 @@ fn report(exit: Exit, message: Str) -> u8 {
   io.report(exit.code, "ringstore: {system.unquoted_line(message)}")
 }
 
+// A shell stops its script only if a command dies of the signal. That happens once main has
+// returned, so main still needs a code, though the signal takes its place.
+fn end_by(signal: SignalKind) -> u8 {
+  Signals.exit_with_signal(signal)
+  Exit.refused.code
+}
+
 fn main() -> u8 {
   command = cli.read<Command>("ringstore") catch e { return cli.report(e) }
   run(command) catch failure {
@@ -138,10 +146,7 @@ fn main() -> u8 {
       Unacknowledged(lost) =>
         report(:in_doubt, "a commit happened, but wasn't reported: {lost.cause}")
       InDoubt(doubt) => report(:in_doubt, "the commit may or may not have happened: {doubt.cause}")
-      Interrupted(stop) => {
-        Signals.exit_with_signal(stop.signal)
-        Exit.refused.code
-      }
+      Interrupted(stop) => end_by(stop.signal)
     }
   }
 

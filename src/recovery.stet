@@ -182,8 +182,8 @@ pub fn recover(pages: [List<Slot>]) -> Versions fails Damaged {
   versions = Versions.of(by_page) else fail Damaged {}
   for page, slots in pages {
     if not is_accounted_for(slots, versions.by_page[page], versions.total) { fail Damaged {} }
-    if may_have_lost_two(slots, versions.by_page[page]) { fail Damaged {} }
-    if has_lost_two(slots, versions.by_page[page]) { fail Damaged {} }
+    if are_next_two_slots_lost(slots, versions.by_page[page]) { fail Damaged {} }
+    if has_mark_two_ahead(slots, versions.by_page[page]) { fail Damaged {} }
   }
 
   prove every truth: Truth {
@@ -260,16 +260,17 @@ fn looks_unwritten(slots: [Slot]) -> Bool {
   slots.first() == :blank and not slots.any(slot => slot is :vacated(_))
 }
 
-// A crash can tear only the slot of a page's next version. If the one after that is torn as well,
-// both may have held commits.
-fn may_have_lost_two(slots: [Slot], version: Size) -> Bool {
+// The slots of the page's next two versions both have debris, and the second is torn. A crash
+// reaches only the first, so both may have held commits.
+fn are_next_two_slots_lost(slots: [Slot], version: Size) -> Bool {
   slots.size > 0
     and slots[(version + 1) % slots.size].is_debris(version)
     and slots[(version + 2) % slots.size] is :torn
 }
 
-// A wipe may have cleared one of those two slots, but its mark says how far the page had got.
-fn has_lost_two(slots: [Slot], version: Size) -> Bool {
+// A mark says that the page had committed two or more versions past this one. Losing just the
+// latest commit looks like a crash, but that takes a page back by only one.
+fn has_mark_two_ahead(slots: [Slot], version: Size) -> Bool {
   slots.any(slot => slot is :vacated(reached) and reached > version + 1)
 }
 
