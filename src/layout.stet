@@ -232,7 +232,9 @@ pub fn Layout.encode_empty(self, committed: Size, size: Size) -> List<u8> {
     if committed == 0 { @classify(page, slot, result) is :blank }
   }
 
-  concat([@format.empty_mark(committed), List.filled(size - label_size, u8(0))])
+  var bytes = List.filled(size, u8(0))
+  bytes[..label_size].copy_from(@format.empty_mark(committed))
+  bytes
 }
 
 // One version of a page, whose contents are borrowed from its slot.
