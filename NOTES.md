@@ -5,7 +5,8 @@ None.
 
 ## Rules that must always hold
 1. A transaction that is missing any of its writes stays invisible, through all later commits and
-   restarts. The one exception is `salvage`, which prints any intact version from a damaged store.
+   restarts, and no copy, rescued or not, holds one of its writes. The one exception is `salvage`,
+   which prints any intact version from a damaged store.
 2. A commit that I was told succeeded is never lost, and never rejected because another member of
    its ring was overwritten.
 3. A slot is reused only when no recovery decision still depends on it.
@@ -18,65 +19,58 @@ None.
 8. In a store that's made now, a zeroed slot counts just as one that's overwritten with noise.
 9. A copy of a sound store reads just as the store did at one moment, and damage to the copy never
    silently loses a copied page.
-10. No copy, rescued or not, holds a write of an unfinished transaction.
-11. Within README.md's limits, every page that a rescue doesn't list has its latest committed
+10. Within README.md's limits, every page that a rescue doesn't list has its latest committed
     contents. That includes a file that has had one stretch of bytes dropped or added.
-12. After `forget` succeeds, nothing that the page used to hold can be got from the file, whether it
-    was committed or not, and even after a power cut.
-13. `forget` changes no page's current contents or version number, however it ends.
-14. A copy never lets in someone whom STORE's permissions keep out, apart from whoever made it. Nor
+11. However `forget` ends, it changes no page's current contents or version number. After it
+    succeeds, nothing else that the page has held can be got from the file, whether it was committed
+    or not, and even after a power cut.
+12. A copy never lets in someone whom STORE's permissions keep out, apart from whoever made it. Nor
     does its half-made file.
 
 Damage that looks just like a crash, and README.md's limits on older stores, are the only exceptions
 to rules 2 and 5 on a disk that's as README.md assumes. A rescued store may hold part of a committed
 transaction, and the rescue's list is how I'm told. A disk that undoes a flushed wipe can bring back
-an unfinished write, against rules 1, 5 and 10, and I accept that.
+an unfinished write, against rules 1 and 5, and I accept that.
 
 ## Other rules
-- Pages are numbered from 0. One that has never been written is empty, and is at version 0.
-- A write replaces a page's whole contents, which may be shorter than the page size.
+**Transactions**
 - `put` refuses a page that's named twice. In `run`, the later write to a page wins.
 - `run` stops at its first bad line, and fails if its input ends with writes that weren't committed.
   Its earlier commits stand.
-- Readers share the store, and a writer has it alone. A command waits as long as it takes for its
-  turn. Writers that wait with no reader between them go in any order.
-- `run` keeps nobody waiting before its first `get` or `commit`. If its input ends first, or has a
-  line that it can't parse, it takes its turn then, to check and settle the store.
-- A `put` that comes before that turn is refused only then, but by its own line number, even if it
-  was replaced or aborted. A missing or damaged store is reported ahead of any bad line.
-- `create` and `copy` replace only an empty file, and may leave one if they fail. An empty file is
-  otherwise taken for a missing store. Of two that start on one name in the same instant, the winner
-  may take the other's empty file for one that was there before, and so have other permissions.
-- A signal that `create` or `copy` was started to ignore, as under `nohup`, is still ignored. One
-  that comes after NEW has its name still ends the command, and NEW stays.
+- If `run`'s input ends, or has a line that it can't parse, before any `get` or `commit`, it still
+  checks and settles the store. A missing or damaged one is reported ahead of any bad line. A bad
+  `put` is refused only once the store is open, but by its own line number, even if it was replaced
+  or aborted.
+- Writers that wait with no reader between them go in any order.
+
+**Stores and damage**
+- An empty file is taken for a missing store.
 - A store keeps the format that it was made in. A program from before `RINGSTO2` refuses a new store
   as having no header.
 - Noise or zeros in the first slot of an unwritten page are damage, since it may have been written.
-- A wipe leaves a mark in a written page's slot, so that the page can't later pass for unwritten.
-  In a new store it notes the page's version, and falling two or more below that is damage.
-  `inspect` doesn't list such a slot.
-- An earlier version that's damaged is just no longer kept, since a crash can destroy one too. The
-  exception is a page's two oldest slots together, which README.md has among its limits.
-- `get`, `put` and `run` refuse a damaged store and leave it as it is. `salvage` refuses a sound one.
-- A file of the wrong size is damaged. `inspect`, `salvage` and a rescue use the slots that it has
-  whole.
-- `copy` is a reader of STORE until NEW is made, or until it prints a rescue's list. It reports a
-  fault in STORE first, then a page that wouldn't fit, and then a fault in NEW. So a damaged store
-  that's copied onto itself gives 3.
-- `copy` refuses a NEW that isn't empty without waiting for its turn there. That covers STORE
-  itself, by any name.
-- A copy belongs to whoever made it, and has no set-ID or sticky bit. Only if root replaces an empty
-  file of STORE's owner, who can read and write both, does it keep that owner.
+- Within README.md's limits, an earlier version that's damaged is just no longer kept, since a crash
+  can destroy one too.
+
+**`create` and `copy`**
+- They may leave an empty file if they fail or are stopped. Of two that start on one name in the
+  same instant, the winner may take the other's empty file for one that was there before, and so
+  have other permissions.
+- A signal that they were started to ignore, as under `nohup`, is still ignored. One that comes
+  after NEW has its name still ends the command, and NEW stays.
+- `copy` is a reader of STORE until NEW is made, or until it prints a rescue's list.
+- `copy` reports a fault in STORE first, then a page that wouldn't fit, and then a fault in NEW. It
+  refuses a NEW that isn't empty, such as STORE by any name, without waiting for its turn there.
+- A copy has no set-ID or sticky bit. If root replaces an empty file of STORE's owner, who can read
+  and write both, the copy keeps that owner.
 - If a copy's group isn't STORE's, its group and the others get only what STORE gives both, or
   nothing if STORE has an ACL. If its owner isn't STORE's, they get no more than that owner had. An
   empty file at NEW narrows it in the same way. One that `copy` leaves has the copy's permissions.
-- The first commit to a copy writes no copied version again, and flushes the file's name.
 - A rescue prints its list just before NEW takes its name, so the list counts only if it then exits
   with 0. Commands on NEW wait until the list has been taken, so its reader mustn't wait for them.
 - A rescue checks the fit of the versions that it keeps. It lists a page that `--pages` leaves out
   just as it would any other.
-- `forget` is a writer. It settles the store as `put` does, even if it then refuses the page.
-- A `forget` that fails or is stopped may have erased any of the page's earlier versions, or only
-  hidden them. A disk error gives 1, and never 4. Running it again finishes the job.
-- `forget` leaves a wipe's mark in each of the page's other slots. The page then has no version to
-  go back to. So if the latest transaction wrote it, damage to that one is reported, and not undone.
+
+**`forget`**
+- It settles the store even if it then refuses the page.
+- If it fails or is stopped, it may have erased any of the page's earlier versions, or only hidden
+  them. A disk error gives 1, and never 4.
