@@ -148,9 +148,9 @@ block's place. Without it, all that follows is moved, and so lost.
     (umask 077; dd if=db of=saved bs=512 conv=noerror,sync)
 
 ## What's proved and what's only tested
-**These are proved,** by `stet prove`. The first three are about the engine's own code on a model of
-the slots (src/guarantees.stet), where any write may land, tear or be lost, but `forget`'s marks
-can't tear.
+**These are proved,** and `stet prove --list-claims` has the details. The first three are about the
+engine's own code on a model of the slots (src/guarantees.stet), where any write may land, tear or
+be lost, except that `forget`'s marks can't tear.
 - After any commits, crashes, wipes and forgets, recovery finds just the transactions whose writes
   all landed. It never panics or hangs, whatever the slots hold.
 - If slots are then destroyed, or go back to older committed versions, recovery either reports
@@ -160,14 +160,16 @@ can't tear.
   give. If a page's slots were only torn or cut off, it's listed or keeps its latest commit.
 - A commit, a wipe and a `forget` make only the writes that the model allows, and each write stays
   in its own slot. A store is locked before it's scanned, and a writer's lock isn't shared.
-- A commit that succeeds has written each page once, with the contents that it was given, and then
-  flushed once. `put` succeeds, and `run` answers a `commit`, only after that.
+- A commit that succeeds has written each of its pages once, with the contents that it was given,
+  and then flushed once, unless it was empty. `put` succeeds, and `run` answers a `commit`, only
+  after that.
 - A read returns the page and version that the engine was asked for, and never one later than the
   committed one. Opening a store to read writes nothing.
 - `copy` gives each page the version that recovery finds or a rescue keeps, with STORE's contents,
   and changes no file but NEW.
 - The permissions that are planned for a copy give nobody but its owner a right that they lack to
-  STORE. They're set before its first byte is written, and checked then on every copy.
+  STORE. None of its bytes is written until permissions have been set and read back. That those let
+  in no more readers or writers than STORE's do is checked on every copy.
 - A `forget` never writes to the current version's slot. If it succeeds, it has put a mark and zeros
   over every other slot of its page, and flushed.
 
@@ -176,7 +178,7 @@ They assume that the disk keeps what's flushed, that the file doesn't change dur
 damage doesn't give every page of a copy `create`'s mark in its first slot. Outside recovery, they
 say nothing of a call that panics, as a commit would after 2^56 writes.
 
-**The rest is only tested,** by `stet test --scripts`. The tests kill the built program, and use a
+**These are only tested,** by `stet test --scripts`. The tests kill the built program, and use a
 simulated disk with power cuts, torn writes and failed flushes. They cover:
 - that the real commands on a failing disk add up to what the model describes, since each proof of a
   write or a read is about one call
@@ -184,8 +186,8 @@ simulated disk with power cuts, torn writes and failed flushes. They cover:
 - the command line and `run`'s input, down to which pages and writes reach the engine, and all
   output and exit codes, including those of `inspect` and `salvage`
 - that the locks make commands take turns, and in what order
-- that one lost slot is reported or undoes just the latest transaction, that torn slots never silently
-  put a page back two versions at once, and that every command treats zeros as it does noise
+- that in a store that's made now, one lost slot is reported or undoes just the latest transaction,
+  torn slots never silently put a page back two versions at once, and zeros count just as noise does
 - that `create` and `copy` make a file whole or not at all, replace no store, refuse contents that
   wouldn't fit, and clean up at a signal
 - that a rescue happens only if asked for, sees the file's true slots and size, keeps the latest
